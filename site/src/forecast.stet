@@ -1,0 +1,94 @@
+// Works out each stall's share of the tickets in the long run, which is its PageRank. It's all in
+// whole numbers, so the prover can show that nothing is lost along the way.
+import ./village { Exits, Signs, Stall, Wind, stall_count, ticket_count }
+
+// The calculation counts in millionths of a ticket.
+const parts_per_ticket = 1_000_000
+const all_parts = ticket_count * parts_per_ticket
+
+// Each round shrinks the error by the wind's share. Even in the lightest wind, this many rounds
+// leave less than a twentieth of a ticket.
+const rounds = 300
+
+pub type Amounts = List<Size> where it.size == stall_count
+
+// Each stall's long-run share, in whole tickets.
+pub fn shares(signs: Signs, wind: Wind) -> Amounts {
+  claim result.sum() == ticket_count
+
+  exits = village.exits(signs)
+  var parts = spread_evenly(all_parts)
+  for _ in 0..rounds {
+    invariant parts.sum() == all_parts
+
+    parts = after_one_hop(parts, exits, wind)
+  }
+
+  round_to_tickets(parts)
+}
+
+// Where the tickets are expected to be once each has moved. Whatever doesn't follow a sign is blown
+// evenly over the village, and at a stall with no signs that's all of it.
+fn after_one_hop(parts: Amounts, exits: Exits, wind: Wind) -> Amounts {
+  claim result.sum() == parts.sum()
+
+  var next: Amounts = List.filled(stall_count, 0), blown = 0
+  for stall, held in parts {
+    ways_out = exits[stall]
+    each_way = if ways_out.is_empty() { 0 } else { held * (100 - wind) / 100 / ways_out.size }
+    for exit in ways_out { next[exit] += each_way }
+    blown += held - each_way * ways_out.size
+  }
+
+  for stall, part in spread_evenly(blown) { next[stall] += part }
+
+  next
+}
+
+// The first stall gets the few millionths of a ticket that don't divide.
+fn spread_evenly(parts: Size) -> Amounts {
+  claim result.sum() == parts
+
+  var spread: Amounts = List.filled(stall_count, parts / stall_count)
+  spread[0] += parts % stall_count
+  spread
+}
+
+// Rounding each share by itself could gain or lose a few tickets. So they're all rounded down, and
+// the tickets that are left over go to the stalls that lost most.
+fn round_to_tickets(parts: Amounts) -> Amounts {
+  proved require parts.sum() == all_parts
+  claim result.sum() == ticket_count
+  claim every stall: Stall {
+    (result[stall] * parts_per_ticket - parts[stall]).abs() < parts_per_ticket
+  }
+
+  var tickets: Amounts = parts.map(part => part / parts_per_ticket)
+  var owed: List<Int> = parts.map(part => part % parts_per_ticket)
+  for given in tickets.sum()..ticket_count {
+    invariant tickets.sum() == given and owed.sum() == (ticket_count - given) * parts_per_ticket
+    invariant every k: Stall {
+      owed[k] == parts[k] - tickets[k] * parts_per_ticket and owed[k].abs() < parts_per_ticket
+    }
+
+    stall = largest(owed)
+    proof sum_bounds(owed, part => part, -parts_per_ticket, owed[stall])
+    tickets[stall] += 1
+    owed[stall] -= parts_per_ticket
+  }
+
+  tickets
+}
+
+// The stall that has most, or the first of those that tie.
+fn largest(amounts: [Int]) -> Stall {
+  require amounts.size == stall_count
+  claim every amount in amounts { amount <= amounts[result] }
+
+  var best: Stall = 0
+  for stall in 0..stall_count {
+    if amounts[stall] > amounts[best] { best = stall }
+  }
+
+  best
+}
