@@ -1,6 +1,6 @@
 // Works out each stall's share of the tickets in the long run, which is its PageRank. It's all in
 // whole numbers, so the prover can show that nothing is lost along the way.
-import ./village { Exits, Signs, Stall, Wind, stall_count, ticket_count }
+import ./village { Amounts, Exits, Signs, Stall, Wind, stall_count, ticket_count }
 
 // The calculation counts in millionths of a ticket.
 const parts_per_ticket = 1_000_000
@@ -9,8 +9,6 @@ const all_parts = ticket_count * parts_per_ticket
 // Each round shrinks the error by the wind's share. Even in the lightest wind, this many rounds
 // leave less than a twentieth of a ticket.
 const rounds = 300
-
-pub type Amounts = List<Size> where it.size == stall_count
 
 // Each stall's long-run share, in whole tickets.
 pub fn shares(signs: Signs, wind: Wind) -> Amounts {

@@ -7,6 +7,9 @@ pub const ticket_count = 100_000
 pub type Stall = Int where 0 <= it < stall_count
 pub type PathId = Int where 0 <= it < path_count
 
+// A number for each stall.
+pub type Amounts = List<Size> where it.size == stall_count
+
 // Out of every hundred tickets that leave a stall, this many blow away to a fresh start. There's
 // always some wind, since without it the long-run shares could depend on where the tickets began.
 pub type Wind = Int where 5 <= it <= 60
