@@ -64,3 +64,8 @@ pub type Exits = List<List<Stall>> where it.size == stall_count
 pub fn exits(signs: Signs) -> Exits {
   List.filled_by(stall_count, stall => exits_from(signs, stall))
 }
+
+pub fn with_way(take signs: Signs, id: PathId, way: Way) -> Signs {
+  signs[id] = way
+  signs
+}

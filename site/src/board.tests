@@ -1,0 +1,54 @@
+import ./helpers { post_for, signs_of }
+
+// Stall 4 could close a circle with 0 and 1, but its sign leads away to 8.
+fn open_circle(player: Stall) -> Board { Board(signs_of([(0, 1), (1, 4), (4, 8)]), player, 15) }
+
+fn closed_circle() -> Signs { signs_of([(0, 1), (1, 4), (4, 0)]) }
+
+test "the player can hold five posts, and a sixth only after untying one" {
+  var board = Board(signs_of([]), 0, 15)
+  for id in 0..6 { board.tie(id, :onward) }
+  expect board.signs.count(way => way == :onward) == 5 and board.signs[5] == :bare
+
+  board.untie(2)
+  board.tie(5, :back)
+  expect board.signs[2] == :bare and board.signs[5] == :back
+}
+
+test "untying puts back the sign that was there before the ribbon, however often it was turned" {
+  var board = open_circle(11)
+  (id, _) = post_for(0, 1)
+  board.tie(id, :back)
+  board.tie(id, :bare)
+  board.untie(id)
+  expect board == open_circle(11)
+}
+
+test "a rival closes a circle, but won't open it again" {
+  var board = open_circle(11)
+  board.consider(4, closed_circle())
+  expect board.signs == closed_circle()
+
+  board.consider(4, open_circle(11).signs)
+  expect board.signs == closed_circle()
+}
+
+test "a ribbon stops both a rival and the warden" {
+  var board = open_circle(11)
+  (id, way) = post_for(4, 8)
+  board.tie(id, way)
+  board.consider(4, closed_circle())
+  board.repaint(id, :bare)
+  expect board.signs == open_circle(11).signs
+}
+
+test "a rival can't put up another stall's sign, however well it would pay" {
+  var board = open_circle(11)
+  board.consider(4, signs_of([(0, 1), (1, 4), (4, 8), (3, 4)]))
+  expect board == open_circle(11)
+}
+
+test "places go by share" {
+  board = Board(signs_of([(0, 1), (1, 4)]), 0, 15)
+  expect board.place_of(4) == 1 and board.place_of(1) == 2
+}
