@@ -1,0 +1,123 @@
+// The fair as time passes: the tickets wander, the rivals take turns, and now and then a bell ends
+// the raffle. There's no drawing here.
+import random { Rng }
+import ./board { Board }
+import ./circles { Circle }
+import ./crowd { Crowd, TicketId, batch_size, round_steps }
+import ./rivals { Move }
+import ./village { Amounts, Exits, Signs, Stall, Way, path_count, stall_count }
+
+pub const steps_per_second = 60
+pub const raffle_steps = 20 * round_steps
+
+// The warden waits for the fireworks to finish.
+const warden_delay = 5 * steps_per_second
+
+// After a rival's move there's time to watch the heaps follow. If a rival passes, the next one's
+// turn comes quickly.
+const pause_after_move = 5 * steps_per_second
+const pause_after_pass = 12
+
+// This ticket is in a batch that makes its last hop just before the bell.
+pub const golden_ticket: TicketId = 100 * batch_size
+
+const most_news = 12
+
+pub type Event = moved(Move) | circle_closed(Circle) | won(Stall) | repainted
+pub data News { key id: Int, step: Int, event: Event }
+
+// `gust` is a stall whose tickets are all being blown away. `news` has the latest first.
+pub type Fair {
+  pub board: Board,
+  pub gust: Stall? = none,
+  pub are_rivals_resting: Bool = false,
+  pub readonly crowd: Crowd,
+  pub readonly prizes: Amounts,
+  pub readonly news: List<News> = [],
+  pub readonly steps: Int = 0,
+  next_rival: Stall = 0,
+  next_turn_at: Int = pause_after_move,
+  rng: Rng,
+}
+
+// The player starts with the stall that has most to gain, and tickets are already in the air.
+pub fn Fair.new(seed: Int) -> Fair {
+  var rng = random.new(seed), signs: Signs = [Way.bare; path_count]
+  for edit way in signs { way = random_way(edit rng) }
+
+  var board = Board(signs, 0, 15), crowd = Crowd()
+  board.choose(board.shares.find(board.shares.min() else 0) else 0)
+  exits = village.exits(signs)
+  for _ in 0..round_steps { crowd.step(exits, board.wind, edit rng) }
+
+  Fair { board, crowd, prizes: List.filled(stall_count, 0), rng }
+}
+
+fn random_way(edit rng: Rng) -> Way {
+  match rng.below(9) {
+    0 => :bare
+    1..=4 => :onward
+    else => :back
+  }
+}
+
+pub fn Fair.step(edit self) {
+  @steps += 1
+  @crowd.step(@open_exits(), @board.wind, edit @rng)
+  if @steps % raffle_steps == 0 { @ring_bell() }
+  if @are_rivals_resting { return }
+
+  if @steps > raffle_steps and @steps % raffle_steps == warden_delay { @send_warden() }
+  if @steps >= @next_turn_at { @give_rival_a_turn() }
+}
+
+// In a gust, no ticket gets to read the signs.
+fn Fair.open_exits(self) -> Exits {
+  var exits = village.exits(@board.signs)
+  if @gust is some(stall) { exits[stall] = [] }
+  exits
+}
+
+pub fn Fair.golden_stall(self) -> Stall { @crowd.tickets[golden_ticket].stall }
+
+pub fn Fair.seconds_to_bell(self) -> Int {
+  (raffle_steps - @steps % raffle_steps).ceil_div(steps_per_second)
+}
+
+fn Fair.ring_bell(edit self) {
+  winner = @golden_stall()
+  @prizes[winner] += 1
+  @announce(:won(winner))
+}
+
+// Left alone, the rivals would soon run out of moves. So most of the posts are repainted for each
+// new raffle.
+fn Fair.send_warden(edit self) {
+  for id in 0..path_count {
+    if @rng.below(4) > 0 { @board.repaint(id, random_way(edit @rng)) }
+  }
+
+  @announce(:repainted)
+  @next_turn_at = @steps + pause_after_move
+}
+
+fn Fair.give_rival_a_turn(edit self) {
+  // Five has no factor in common with twelve, so the turns jump about but reach everyone.
+  rival = @next_rival
+  @next_rival = (rival + 5) % stall_count
+  @next_turn_at = @steps + pause_after_pass
+
+  circles_before = circles.find(@board.signs)
+  move = rivals.take_turn(edit @board, rival) else return
+  @next_turn_at = @steps + pause_after_move
+  @announce(:moved(move))
+  for circle in circles.find(@board.signs) {
+    if not circles_before.has(circle) { @announce(:circle_closed(circle)) }
+  }
+}
+
+fn Fair.announce(edit self, event: Event) {
+  id = 1 + (@news.first()?.id else 0)
+  @news.insert(0, News { id, step: @steps, event })
+  @news.truncate(most_news)
+}
