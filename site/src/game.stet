@@ -1,0 +1,58 @@
+// The page's state, and the loop that steps the fair and draws it.
+import browser
+import gpu
+import graphics
+import ./fair { Fair, steps_per_second }
+import ./layout { Layout }
+import ./scene { Scene }
+
+// A hidden tab gets no frames, and the fair waits for it to come back.
+const longest_frame_seconds = 0.25
+
+pub var today = Fair(seed())
+pub var plan = Layout(1.3)
+pub var has_gpu: Bool? = none
+var screen: HTMLCanvasElement? = none
+
+// An address that ends in a number, such as "#7", always opens the same fair.
+fn seed() -> Int {
+  (_, after) = Window.address().cut('#')
+  after?.to_int() else Random.below(1_000_000)
+}
+
+pub fn show_on(canvas: HTMLCanvasElement) { @screen = canvas }
+
+// A browser may take its GPU away, as after a long sleep, and then have none for a while.
+task find_gpu {
+  loop {
+    @has_gpu = await gpu.start()
+    if @has_gpu == true {
+      await gpu.lost()
+      @has_gpu = none
+    }
+
+    await sleep(2s)
+  }
+}
+
+task play {
+  run while @has_gpu == true and @screen is some(canvas)
+
+  // Starting part of the way through a step keeps a frame's jitter from skipping one.
+  var picture = Scene(@today), steps_due = 0.25
+  var last_frame = await Window.next_frame()
+  loop {
+    now = await Window.next_frame()
+    seconds = min((now - last_frame) / 1000.0, longest_frame_seconds)
+    last_frame = now
+    steps_due += seconds * F64(steps_per_second)
+    while steps_due >= 1.0 {
+      @today.step()
+      steps_due -= 1.0
+    }
+
+    graphics.resize_to_display(canvas)
+    @plan = Layout(F32(max(canvas.width, 1)) / F32(max(canvas.height, 1)))
+    picture.draw(canvas, @today, @plan)
+  }
+}
