@@ -36,6 +36,23 @@ test "each stall has a heap of its own color" with test_tabs {
   expect is_blue(color_on_green(tab, 0.0, 19.2))
 }
 
+fn brightness(color: TestColor) -> Int { (color.r + color.g + color.b) / 3 }
+
+test "tents stand on a green, with a pond" with test_tabs {
+  set_time_limit(3m)
+  tab = open_fair()
+  look(tab)
+
+  // The middle stripe of a roof is the stall's color, and the counter under it is lit.
+  expect is_blue(color_on_green(tab, 0.0, 12.0))
+  expect color_on_green(tab, 0.0, 15.0).r > color_on_green(tab, 0.0, 15.0).b
+
+  grass = color_on_green(tab, 57.0, 22.0)
+  expect grass.g > grass.r and 15 < brightness(grass) < 80
+  water = color_on_green(tab, -55.0, 46.0)
+  expect water.b > water.g > water.r
+}
+
 test "without WebGPU, the page says so" with test_tabs {
   tab = open_blank_tab()
   tab.visit("/")

@@ -14,7 +14,7 @@ const half_size = vec2(0.3, 0.155)
 const windswept = rgb(0.7, 0.85, 1)
 
 // A stream runs in this many surges a round, which shows its direction.
-const surges = 13
+const surges = 11
 
 // `width` is the width of the stream that the ticket is part of.
 pub data Flight { from: u8, to: u8, bend: F32, width: F32, is_blown: Bool }
@@ -107,7 +107,7 @@ fn mound_light(at: Vec2, pile: Pile) -> F32 {
 fn along_the_lane(id: u32, progress: F32, lane: Lane, width: F32) -> Vec2 {
   aside = (luck(id, 5) + luck(id, 4) - 1) * 0.8 + sin(progress * 9 + luck(id, 0) * tau) * 0.06
   surge = sin(F32(id / batch_size) * (tau * surges / round_steps))
-  lead = (surge * -0.03 - abs(aside) * width * 0.035) * sin(progress * pi)
+  lead = (surge * -0.042 - abs(aside) * width * 0.035) * sin(progress * pi)
   lane.point(progress + lead) + lane.heading().perpendicular() * (aside * width)
 }
 

@@ -1,5 +1,6 @@
 // Where things stand on the green. Its middle is (0, 0), and y runs down.
 import shading { Camera2d, Vec2, random, sqrt, vec2 }
+import ./paint
 import ./village { PathId, Stall, stall_count, ticket_count }
 
 const places: [Vec2; stall_count] = [
@@ -41,7 +42,7 @@ pub fn Layout.from_picture(self, uv: Vec2) -> Vec2 { @camera.top_left + uv * @ca
 
 // Heaps and rings share this scale, on which each ticket covers the same area.
 pub fn radius_for(tickets: Int) -> F32 {
-  sqrt(tent_radius * tent_radius + 540 * F32(tickets) / ticket_count)
+  sqrt(tent_radius * tent_radius + 470 * F32(tickets) / ticket_count)
 }
 
 // A path's curve. Its middle is `bend` to one side of a straight line.
@@ -73,3 +74,6 @@ pub fn Lane.point(self, progress: F32) -> Vec2 {
 pub fn Lane.progress_at(self, at: Vec2) -> F32 {
   shading.saturate((at - @from).dot(@to - @from) / (@to - @from).length_squared())
 }
+
+// Whether something as large as a tree would show if it stood here.
+pub fn Layout.is_near_view(self, at: Vec2) -> Bool { paint.to_box(at, @camera.size * 0.5) < 10 }

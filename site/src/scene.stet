@@ -3,8 +3,11 @@
 import browser
 import gpu
 import graphics { Frame }
-import shading { rgb }
+import shading { transparent }
 import ./fair { Fair, steps_per_second }
+import ./film
+import ./ground
+import ./tents
 import ./layout { Layout }
 import ./piles
 import ./stage { Stage }
@@ -15,7 +18,7 @@ pub type Scene { swarm: Swarm }
 pub fn Scene.new(fair: Fair) -> Scene { Scene { swarm: Swarm(fair) } }
 
 pub fn Scene.draw(edit self, canvas: HTMLCanvasElement, fair: Fair, plan: Layout) {
-  frame = Frame.new(canvas)
+  var frame = Frame.new(canvas)
   stage = Stage {
     plan,
     time: F32(fair.steps) / steps_per_second,
@@ -25,9 +28,13 @@ pub fn Scene.draw(edit self, canvas: HTMLCanvasElement, fair: Fair, plan: Layout
   heaps = gpu.Buffer.of(piles.all(fair.crowd, plan))
   @swarm.catch_up(fair)
   @swarm.arrange(heaps, stage)
-  frame.render_to_screen(rgb(0.005, 0.015, 0.02), (edit pass) => {
+  picture = frame.render_to_texture(frame.width, frame.height, transparent, (edit pass) => {
     pass.camera = plan.camera
+    ground.draw(edit pass, heaps, stage)
     @swarm.draw(edit pass, :ground, stage)
+    tents.draw(edit pass, heaps, stage)
     @swarm.draw(edit pass, :air, stage)
   })
+
+  film.develop(frame, picture)
 }
