@@ -1,4 +1,6 @@
 import test_tabs { BrowserTab, TestColor, css, open_blank_tab, wait }
+import ./layout { Layout }
+import ./village { Stall }
 
 // Drawing is slow without a real GPU, so it's off except when a test looks.
 fn open_fair(width: Int = 1100, height: Int = 700) -> BrowserTab {
@@ -51,6 +53,50 @@ test "tents stand on a green, with a pond" with test_tabs {
   expect grass.g > grass.r and 15 < brightness(grass) < 80
   water = color_on_green(tab, -55.0, 46.0)
   expect water.b > water.g > water.r
+}
+
+fn is_white(color: TestColor) -> Bool { min(color.r, min(color.g, color.b)) > 180 }
+
+fn is_magenta(color: TestColor) -> Bool {
+  color.b > 130 and min(color.r, color.b) > color.g * 3 / 2
+}
+
+// Puppets, at (-39, 17), is due 27,135 tickets. That's a radius of 12.2, which its heap is still
+// far short of.
+test "a ring shows the share that a heap hasn't yet reached" with test_tabs {
+  set_time_limit(3m)
+  tab = open_fair()
+  look(tab)
+  expect is_magenta(color_on_green(tab, -46.0, 17.0))
+  expect brightness(color_on_green(tab, -50.2, 17.0)) < 110
+  expect is_white(color_on_green(tab, -51.2, 17.0))
+}
+
+// A place near the signpost on the path between two stalls, measured along it and to one side.
+fn color_by_post(tab: BrowserTab, from: Stall, to: Stall, along: F32, aside: F32) -> TestColor {
+  lane = Layout(1.5).lane(from, to)
+  at = lane.point(0.5) + lane.heading() * along + lane.heading().perpendicular() * aside
+  color_on_green(tab, F64(at.x), F64(at.y))
+}
+
+// An arrow's cream border is furthest from its middle at the barbs, just ahead of the post.
+fn shows_sign(tab: BrowserTab, from: Stall, to: Stall) -> Bool {
+  barbs = [-1.35, 1.35].map(aside => brightness(color_by_post(tab, from, to, 0.9, F32(aside))))
+  barbs.all(barb => barb > 160)
+}
+
+// After ten seconds, Tombola moves its sign from Puppets to Pickles, and so closes a circle.
+test "a rival's move changes the signposts, and a circle gets bunting" with test_tabs {
+  set_time_limit(3m)
+  tab = open_fair()
+  look(tab)
+  expect shows_sign(tab, 8, 7) and not shows_sign(tab, 7, 8) and not shows_sign(tab, 8, 9)
+  expect brightness(color_on_green(tab, 19.0, 10.6)) < 110
+
+  wait(12s)
+  look(tab)
+  expect shows_sign(tab, 8, 9) and not shows_sign(tab, 8, 7)
+  expect is_white(color_on_green(tab, 19.0, 10.6))
 }
 
 test "without WebGPU, the page says so" with test_tabs {

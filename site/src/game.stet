@@ -53,6 +53,7 @@ task play {
 
     graphics.resize_to_display(canvas)
     @plan = Layout(F32(max(canvas.width, 1)) / F32(max(canvas.height, 1)))
-    picture.draw(canvas, @today, @plan)
+    picture.follow(@today, F32(seconds))
+    picture.draw(canvas, @today, @plan, none)
   }
 }

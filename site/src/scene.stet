@@ -3,21 +3,47 @@
 import browser
 import gpu
 import graphics { Frame }
-import shading { transparent }
+import shading { exp, transparent }
+import ./bunting { Bunting }
 import ./fair { Fair, steps_per_second }
 import ./film
 import ./ground
-import ./tents
 import ./layout { Layout }
 import ./piles
+import ./rings { Rings }
+import ./signposts { Signposts }
 import ./stage { Stage }
 import ./swarm { Swarm }
+import ./tents
+import ./village { Amounts }
 
-pub type Scene { swarm: Swarm }
+pub type Scene { swarm: Swarm, rings: Rings, signposts: Signposts, bunting: Bunting }
 
-pub fn Scene.new(fair: Fair) -> Scene { Scene { swarm: Swarm(fair) } }
+pub fn Scene.new(fair: Fair) -> Scene {
+  Scene {
+    swarm: Swarm(fair),
+    rings: Rings(fair.board.shares),
+    signposts: Signposts(fair.board),
+    bunting: Bunting(),
+  }
+}
 
-pub fn Scene.draw(edit self, canvas: HTMLCanvasElement, fair: Fair, plan: Layout) {
+// `seconds` is real time, so a sign still swings round while the fair is paused.
+pub fn Scene.follow(edit self, fair: Fair, seconds: F32) {
+  amount = 1 - exp(seconds * -6)
+  @swarm.catch_up(fair)
+  @rings.ease(fair.board.shares, amount)
+  @signposts.ease(fair.board, amount)
+  @bunting.ease(fair.board.signs, amount)
+}
+
+pub fn Scene.draw(
+  edit self,
+  canvas: HTMLCanvasElement,
+  fair: Fair,
+  plan: Layout,
+  preview: Amounts?,
+) {
   var frame = Frame.new(canvas)
   stage = Stage {
     plan,
@@ -26,14 +52,16 @@ pub fn Scene.draw(edit self, canvas: HTMLCanvasElement, fair: Fair, plan: Layout
   }
 
   heaps = gpu.Buffer.of(piles.all(fair.crowd, plan))
-  @swarm.catch_up(fair)
   @swarm.arrange(heaps, stage)
   picture = frame.render_to_texture(frame.width, frame.height, transparent, (edit pass) => {
     pass.camera = plan.camera
     ground.draw(edit pass, heaps, stage)
     @swarm.draw(edit pass, :ground, stage)
+    @rings.draw(edit pass, preview, stage)
     tents.draw(edit pass, heaps, stage)
     @swarm.draw(edit pass, :air, stage)
+    @bunting.draw(edit pass, fair.board.signs, stage)
+    @signposts.draw(edit pass, stage)
   })
 
   film.develop(frame, picture)

@@ -17,7 +17,7 @@ const timber = rgb(0.06, 0.028, 0.018)
 // The roof's edge is an ellipse this wide and this far above the middle of the stall.
 const eaves: F32 = 4.3
 const eaves_y: F32 = -1.7
-const peak_y: F32 = -6.4
+pub const peak_y: F32 = -6.4
 
 pub fn draw(edit pass: RenderPass, piles: gpu.Buffer<Pile>, stage: Stage) {
   pass.draw_quads(
