@@ -1,16 +1,22 @@
 // The page.
 import browser
+import widgets/toasts
 import ./game
+import ./overlay { Overlay }
+import ./panel { Panel }
 
 view Page() {
-  <main>
+  <main class="dark">
     <div class="green">
       <canvas
         role="img"
         aria-label="Twelve stalls on a village green, with streams of raffle tickets between them."
         on.mount={game.show_on(element)}
       ></canvas>
+      if game.has_gpu == true { <Overlay/> }
       if game.has_gpu == false { <p class="no-gpu">"This page needs WebGPU."</p> }
     </div>
+    <Panel/>
+    <toasts.ToastList/>
   </main>
 }

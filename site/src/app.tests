@@ -1,4 +1,4 @@
-import test_tabs { BrowserTab, TestColor, css, open_blank_tab, wait }
+import test_tabs { BrowserTab, TestColor, css, open_blank_tab, role, wait }
 import ./layout { Layout }
 import ./village { Stall }
 
@@ -10,6 +10,7 @@ fn open_fair(width: Int = 1100, height: Int = 700) -> BrowserTab {
   tab.set_frame_rate(4)
   tab.visit("/#7")
   tab.set_gpu_drawing(false)
+  wait(250ms)
   tab
 }
 
@@ -81,8 +82,8 @@ fn color_by_post(tab: BrowserTab, from: Stall, to: Stall, along: F32, aside: F32
 
 // An arrow's cream border is furthest from its middle at the barbs, just ahead of the post.
 fn shows_sign(tab: BrowserTab, from: Stall, to: Stall) -> Bool {
-  barbs = [-1.35, 1.35].map(aside => brightness(color_by_post(tab, from, to, 0.9, F32(aside))))
-  barbs.all(barb => barb > 160)
+  barbs = [-1.35, 1.35].map(aside => color_by_post(tab, from, to, 0.9, F32(aside)))
+  barbs.all(barb => barb.r > 160 and barb.g > 150)
 }
 
 // After ten seconds, Tombola moves its sign from Puppets to Pickles, and so closes a circle.
@@ -97,6 +98,80 @@ test "a rival's move changes the signposts, and a circle gets bunting" with test
   look(tab)
   expect shows_sign(tab, 8, 9) and not shows_sign(tab, 8, 7)
   expect is_white(color_on_green(tab, 19.0, 10.6))
+}
+
+fn is_gold(color: TestColor) -> Bool {
+  color.r > 170 and color.g > 130 and color.b < color.r * 2 / 3
+}
+
+fn point_sign(tab: BrowserTab, between: Str, choice: Str) {
+  tab.click("Signpost between {between}")
+  tab.click(css("[role=menuitemradio]", showing: choice))
+}
+
+test "the player turns a sign, gets what its menu promised, and can untie it" with test_tabs {
+  set_time_limit(3m)
+  tab = open_fair()
+  expect tab.texts(css(".yours h2, .place")) == ["Cider Press", "12th"]
+  expect tab.is_visible("Due 1,438 tickets in the long run")
+
+  tab.click("Signpost between Puppets and Tombola")
+  expect tab.texts(css(".post-menu b")) == ["+2,002", "keep", "+1,847"]
+  tab.click(css("[role=menuitemradio]", showing: "Puppets → Tombola"))
+  expect tab.is_visible("Due 3,440 tickets in the long run")
+  expect tab.attribute(css(".ribbons"), "aria-label") == "4 ribbons left"
+
+  wait(1s)
+  look(tab)
+  expect shows_sign(tab, 7, 8) and not shows_sign(tab, 8, 7)
+  post = Layout(1.5).lane(7, 8).point(0.5)
+  expect is_gold(color_on_green(tab, F64(post.x) + 1.1, F64(post.y) + 2.0))
+
+  tab.click("Signpost between Puppets and Tombola")
+  tab.click("Untie the ribbon")
+  expect tab.is_visible("Due 1,438 tickets in the long run")
+}
+
+test "a sixth sign is refused until the ribbons are untied" with test_tabs {
+  set_time_limit(3m)
+  tab = open_fair()
+  for other in ["Toffee Apples", "Hook-a-Duck", "Ices"] {
+    point_sign(tab, "{other} and Coconut Shy", "No sign")
+  }
+
+  for other in ["Candyfloss", "Puppets"] { point_sign(tab, "Coconut Shy and {other}", "No sign") }
+
+  tab.click("Signpost between Puppets and Tombola")
+  expect tab.is_visible("You have no ribbons left. Untie one first.")
+  expect tab.is_disabled(css("[role=menuitemradio]", showing: "No sign"))
+  tab.press("escape")
+  tab.click("Untie all")
+  expect tab.attribute(css(".ribbons"), "aria-label") == "5 ribbons left"
+  expect tab.is_visible("Due 1,438 tickets in the long run")
+}
+
+// With the hinted sign, Cider Press would have 3,440 tickets, and Puppets' ring would shrink.
+test "a hint opens the best post, and dashed rings show what it would do" with test_tabs {
+  set_time_limit(3m)
+  tab = open_fair()
+  tab.click("Hint")
+  expect tab.texts(css(".tried span")) == ["Puppets → Tombola"]
+
+  look(tab)
+  radius = F64(layout.radius_for(3440))
+  samples = [-0.12, -0.06, 0.0, 0.06].map(angle => {
+    color_on_green(tab, 57.0 + radius * angle.cos(), -11.0 + radius * angle.sin())
+  })
+
+  expect samples.any(color => is_gold(color) and color.g > 200)
+}
+
+test "the player can take over another stall" with test_tabs {
+  set_time_limit(3m)
+  tab = open_fair()
+  tab.click("Play as Puppets")
+  expect tab.texts(css(".yours h2, .place")) == ["Puppets", "1st"]
+  expect tab.texts(css(".stall-name[aria-pressed=true]")) == ["★ Puppets"]
 }
 
 test "without WebGPU, the page says so" with test_tabs {

@@ -99,7 +99,7 @@ fn seat(key: u32, pile: Pile, time: F32) -> Vec2 {
 // A heap is lit from the upper left, and is brightest near its tent's lamps.
 fn mound_light(at: Vec2, pile: Pile) -> F32 {
   offset = (at - pile.at) / pile.radius
-  max(1.1 - offset.length_squared() * 0.55 - offset.dot(vec2(0.12, 0.16)), 0.3)
+  max(1.15 - offset.length_squared() * 0.45 - offset.dot(vec2(0.12, 0.16)), 0.3)
 }
 
 // Tickets hurry or dawdle to keep up with the nearest surge. Those at the sides lag, so each surge

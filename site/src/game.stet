@@ -2,17 +2,33 @@
 import browser
 import gpu
 import graphics
+import widgets/toasts
+import ./advice
 import ./fair { Fair, steps_per_second }
 import ./layout { Layout }
 import ./scene { Scene }
+import ./village { Amounts, PathId, Stall, Way }
 
 // A hidden tab gets no frames, and the fair waits for it to come back.
 const longest_frame_seconds = 0.25
 
-pub var today = Fair(seed())
+var today = Fair(seed())
 pub var plan = Layout(1.3)
 pub var has_gpu: Bool? = none
 var screen: HTMLCanvasElement? = none
+
+// The fair changes at every step, so the views read these parts of it, which change less often.
+pub live board = @today.board
+
+// The post whose menu is open, and the way that the player is thinking of pointing it.
+pub var open_post: PathId? = none
+pub var tried_way: Way? = none
+live preview = shares_if_tried()
+
+fn shares_if_tried() -> Amounts? {
+  (id, way) = (try @open_post, try @tried_way)
+  if way == @board.signs[id] { none } else { @board.shares_if(id, way) }
+}
 
 // An address that ends in a number, such as "#7", always opens the same fair.
 fn seed() -> Int {
@@ -21,6 +37,29 @@ fn seed() -> Int {
 }
 
 pub fn show_on(canvas: HTMLCanvasElement) { @screen = canvas }
+
+pub fn choose(stall: Stall) { @today.board.choose(stall) }
+
+pub fn open(id: PathId) { (@open_post, @tried_way) = (id, none) }
+
+pub fn close_post() { @open_post = none }
+
+pub fn try_out(way: Way) { @tried_way = way }
+
+pub fn tie(id: PathId, way: Way) { @today.board.tie(id, way) }
+
+pub fn untie(id: PathId) { @today.board.untie(id) }
+
+pub fn untie_all() {
+  for id in @today.board.ribbons.keys() { untie(id) }
+}
+
+pub fn give_hint() {
+  match advice.hint(@board) {
+    some(choice) => (@open_post, @tried_way) = (choice.id, choice.way)
+    none => toasts.show("No single change would help. Try untying a ribbon.")
+  }
+}
 
 // A browser may take its GPU away, as after a long sleep, and then have none for a while.
 task find_gpu {
@@ -54,6 +93,6 @@ task play {
     graphics.resize_to_display(canvas)
     @plan = Layout(F32(max(canvas.width, 1)) / F32(max(canvas.height, 1)))
     picture.follow(@today, F32(seconds))
-    picture.draw(canvas, @today, @plan, none)
+    picture.draw(canvas, @today, @plan, @preview)
   }
 }

@@ -9,6 +9,7 @@ import ./stage { Stage }
 import ./village { Amounts }
 
 const chalk = rgb(1.5, 1.4, 1.2)
+const gold = rgb(1.8, 1, 0.1)
 
 pub data Ring { at: Vec2, radius: F32, is_dashed: Bool }
 
@@ -48,7 +49,11 @@ fn Ring.color_at(self, offset: Vec2, stage: Stage) -> Rgba {
   strength = if @is_dashed { dash } else { 1 }
 
   var pixel = Paint { pixel: stage.pixel }
-  pixel.wash(black, smoothstep(0.75, 0.15, distance) * 0.7 * strength)
-  pixel.fill(distance - max(0.15, stage.pixel * 0.6), chalk, strength)
+  pixel.wash(black, smoothstep(0.42, 0.15, distance) * 0.7 * strength)
+  pixel.fill(
+    distance - max(0.15, stage.pixel * 0.6),
+    if @is_dashed { gold } else { chalk },
+    strength,
+  )
   pixel.color
 }

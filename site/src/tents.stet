@@ -32,7 +32,7 @@ fn tent(at: Vec2, color: Rgb, time: F32, stage: Stage) -> Rgba {
   var pixel = Paint { pixel: stage.pixel }
 
   // The boards of the platform hide the tickets that cross behind the tent.
-  pixel.wash(black, smoothstep(5.3, 4.2, at.length()) * 0.55)
+  pixel.wash(black, smoothstep(4.9, 4.3, at.length()) * 0.55)
   pixel.fill(at.length() - 4.45, timber * (0.6 + smoothstep(0, 0.25, fract(at.y * 1.2)) * 0.5))
   paint_booth(edit pixel, at, color, time)
   paint_roof(edit pixel, at, color)

@@ -1,0 +1,97 @@
+// The buttons that lie over the picture: a name under each tent, and a target on each signpost.
+import shading { Vec2, vec2 }
+import widgets/menus
+import ./advice { Choice }
+import ./game
+import ./stalls
+import ./village { PathId, Stall, path_count, stall_count }
+import ./words
+
+pub view Overlay() {
+  for stall in 0..stall_count { <StallName stall={stall}/> }
+  for id in 0..path_count { <PostButton id={id}/> }
+  if game.open_post is some(id) { <PostMenu key={id} id={id}/> }
+}
+
+// Puts its children over a place on the green.
+pub view Pinned(at: Vec2, children: view()) {
+  live spot = game.plan.to_picture(at) * 100
+
+  <div class="pinned" style.left="{@spot.x}%" style.top="{@spot.y}%">children()</div>
+}
+
+pub view Dot(stall: Stall) {
+  (red, green, blue) = stalls.css_channels(stall)
+
+  <span class="dot" style.background-color="rgb({red} {green} {blue})"></span>
+}
+
+view StallName(stall: Stall) {
+  live is_yours = game.board.player == stall
+
+  <Pinned at={game.plan.place(stall) + vec2(0, 7.6)}>
+    <button
+      class="stall-name"
+      aria-pressed={@is_yours}
+      aria-label="Play as {stalls.name(stall)}"
+      on.click={game.choose(stall)}
+    >
+      if @is_yours { "★ " }
+      {stalls.name(stall)}
+    </button>
+  </Pinned>
+}
+
+view PostButton(id: PathId) {
+  <Pinned at={game.plan.lane_of(id).point(0.5)}>
+    <button
+      id="post-{id}"
+      class="post"
+      aria-label={words.post(id)}
+      aria-haspopup="menu"
+      aria-expanded={game.open_post == id}
+      on.click={game.open(id)}
+    ></button>
+  </Pinned>
+}
+
+view PostMenu(id: PathId) {
+  live choices = advice.choices_at(game.board, id)
+
+  <menus.ContextMenu
+    anchor={:element("#post-{id}")}
+    popup_label={words.post(id)}
+    popup_class="post-menu"
+    on.close={game.close_post()}
+  >
+    <p class="muted">
+      if game.board.can_tie(id) {
+        "Tickets for {stalls.name(game.board.player)}"
+      } else {
+        "You have no ribbons left. Untie one first."
+      }
+    </p>
+    for choice in @choices key choice.way { <ChoiceItem choice={choice}/> }
+    if game.board.ribbons.has(id) {
+      <menus.MenuItem on.click={game.untie(id)}>"Untie the ribbon"</menus.MenuItem>
+    }
+  </menus.ContextMenu>
+}
+
+view ChoiceItem(choice: Choice) {
+  live is_current = game.board.signs[choice.id] == choice.way
+
+  <menus.RadioItem
+    checked={@is_current}
+    class.tried={game.tried_way == choice.way}
+    disabled={not game.board.can_tie(choice.id)}
+    on.click={game.tie(choice.id, choice.way)}
+    on.focus={game.try_out(choice.way)}
+    on.pointerenter={game.try_out(choice.way)}
+  >
+    <span>{words.way(choice.id, choice.way)}</span>
+    <b class.success={choice.gain > 0} class.danger={choice.gain < 0}>
+      if @is_current { "keep" } else { {words.signed(choice.gain)} }
+    </b>
+  </menus.RadioItem>
+}

@@ -1,0 +1,45 @@
+// The panel beside the green.
+import icons { Icon }
+import ./board { ribbon_count }
+import ./game
+import ./overlay { Dot }
+import ./stalls
+import ./words
+
+pub view Panel() {
+  <aside>
+    <header>
+      <h1>"A Raffle of Wanderers"</h1>
+      <p>
+        "100,000 tickets follow the signs. Each ring is the share that its heap will settle on. "
+        <strong>"Press a signpost"</strong>" to lift your stall."
+      </p>
+    </header>
+    <YourStall/>
+  </aside>
+}
+
+view YourStall() {
+  live player = game.board.player
+  live place = game.board.place_of(@player)
+  live spare = ribbon_count - game.board.ribbons.size
+
+  <section class="yours" class.first={@place == 1} aria-label="Your stall">
+    <div class="row">
+      <h2><Dot stall={@player}/>{stalls.name(@player)}</h2>
+      <b class="place end">{words.ordinal(@place)}</b>
+    </div>
+    <p class="due">"Due {game.board.shares[@player].with_commas()} tickets in the long run"</p>
+    <div class="row">
+      <span class="ribbons" role="img" aria-label="{@spare.with_noun("ribbon", "ribbons")} left">
+        for k in 0..ribbon_count {
+          <span class.used={k >= @spare}><Icon name={icons.ribbon}/></span>
+        }
+      </span>
+      <button class="small end" on.click={game.give_hint()}>"Hint"</button>
+      <button class="small" disabled={@spare == ribbon_count} on.click={game.untie_all()}>
+        "Untie all"
+      </button>
+    </div>
+  </section>
+}
