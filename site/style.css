@@ -50,6 +50,17 @@ h2 { margin: 0; font-size: 1.2rem; }
 .ribbons { display: flex; font-size: 1.25rem; color: var(--gold); }
 .ribbons .used { color: #fff3; }
 
+.ledger * { --row-background: transparent; }
+.ledger table { width: 100%; min-width: 0; font-variant-numeric: tabular-nums; }
+.ledger :is(td, th) { height: auto; padding: 0.14rem 0.5rem; white-space: nowrap; border-color: #ffffff0d; }
+.ledger tr:has(.mine) td { color: var(--gold); background: #ffce5c14; }
+.totals { padding: 0.3rem 0.5rem 0; font-size: 0.85em; text-align: end; }
+
+.controls { display: grid; gap: 0.5rem; }
+.wind { display: flex; align-items: center; }
+.wind span { flex: 0 0 9rem; }
+.wind input { flex: 1; min-width: 0; }
+
 @media (max-aspect-ratio: 1) {
   main { position: static; display: block; }
   .green { height: min(72svh, 130vw); }

@@ -1,35 +1,9 @@
-import test_tabs { BrowserTab, TestColor, css, open_blank_tab, role, wait }
+import test_tabs { css, open_blank_tab, wait }
 import ./layout { Layout }
-import ./village { Stall }
-
-// Drawing is slow without a real GPU, so it's off except when a test looks.
-fn open_fair(width: Int = 1100, height: Int = 700) -> BrowserTab {
-  tab = open_blank_tab()
-  tab.add_gpu()
-  tab.resize(width, height)
-  tab.set_frame_rate(4)
-  tab.visit("/#7")
-  tab.set_gpu_drawing(false)
-  wait(250ms)
-  tab
+import ./visitor {
+  brightness, color_on_green, is_blue, is_gold, is_magenta, is_red, is_white, look, open_fair,
+  point_sign, shows_sign,
 }
-
-fn look(tab: BrowserTab) {
-  tab.set_gpu_drawing(true)
-  wait(500ms)
-  tab.set_gpu_drawing(false)
-}
-
-// The color at a place on the green, which is 146 by 118 and is fitted to the canvas.
-fn color_on_green(tab: BrowserTab, x: F64, y: F64) -> TestColor {
-  box = tab.bounding_box(css("canvas"))
-  scale = min(max(box.width, box.height) / 146.0, min(box.width, box.height) / 118.0)
-  tab.color_at(css("canvas"), box.width / 2.0 + x * scale, box.height / 2.0 + y * scale)
-}
-
-fn is_red(color: TestColor) -> Bool { color.r > 130 and color.r > color.g * 3 / 2 }
-
-fn is_blue(color: TestColor) -> Bool { color.b > 130 and color.b > color.r * 3 / 2 }
 
 test "each stall has a heap of its own color" with test_tabs {
   set_time_limit(3m)
@@ -38,8 +12,6 @@ test "each stall has a heap of its own color" with test_tabs {
   expect is_red(color_on_green(tab, -38.0, -31.8))
   expect is_blue(color_on_green(tab, 0.0, 19.2))
 }
-
-fn brightness(color: TestColor) -> Int { (color.r + color.g + color.b) / 3 }
 
 test "tents stand on a green, with a pond" with test_tabs {
   set_time_limit(3m)
@@ -56,12 +28,6 @@ test "tents stand on a green, with a pond" with test_tabs {
   expect water.b > water.g > water.r
 }
 
-fn is_white(color: TestColor) -> Bool { min(color.r, min(color.g, color.b)) > 180 }
-
-fn is_magenta(color: TestColor) -> Bool {
-  color.b > 130 and min(color.r, color.b) > color.g * 3 / 2
-}
-
 // Puppets, at (-39, 17), is due 27,135 tickets. That's a radius of 12.2, which its heap is still
 // far short of.
 test "a ring shows the share that a heap hasn't yet reached" with test_tabs {
@@ -71,19 +37,6 @@ test "a ring shows the share that a heap hasn't yet reached" with test_tabs {
   expect is_magenta(color_on_green(tab, -46.0, 17.0))
   expect brightness(color_on_green(tab, -50.2, 17.0)) < 110
   expect is_white(color_on_green(tab, -51.2, 17.0))
-}
-
-// A place near the signpost on the path between two stalls, measured along it and to one side.
-fn color_by_post(tab: BrowserTab, from: Stall, to: Stall, along: F32, aside: F32) -> TestColor {
-  lane = Layout(1.5).lane(from, to)
-  at = lane.point(0.5) + lane.heading() * along + lane.heading().perpendicular() * aside
-  color_on_green(tab, F64(at.x), F64(at.y))
-}
-
-// An arrow's cream border is furthest from its middle at the barbs, just ahead of the post.
-fn shows_sign(tab: BrowserTab, from: Stall, to: Stall) -> Bool {
-  barbs = [-1.35, 1.35].map(aside => color_by_post(tab, from, to, 0.9, F32(aside)))
-  barbs.all(barb => barb.r > 160 and barb.g > 150)
 }
 
 // After ten seconds, Tombola moves its sign from Puppets to Pickles, and so closes a circle.
@@ -98,15 +51,6 @@ test "a rival's move changes the signposts, and a circle gets bunting" with test
   look(tab)
   expect shows_sign(tab, 8, 9) and not shows_sign(tab, 8, 7)
   expect is_white(color_on_green(tab, 19.0, 10.6))
-}
-
-fn is_gold(color: TestColor) -> Bool {
-  color.r > 170 and color.g > 130 and color.b < color.r * 2 / 3
-}
-
-fn point_sign(tab: BrowserTab, between: Str, choice: Str) {
-  tab.click("Signpost between {between}")
-  tab.click(css("[role=menuitemradio]", showing: choice))
 }
 
 test "the player turns a sign, gets what its menu promised, and can untie it" with test_tabs {

@@ -7,7 +7,7 @@ import ./advice
 import ./fair { Fair, steps_per_second }
 import ./layout { Layout }
 import ./scene { Scene }
-import ./village { Amounts, PathId, Stall, Way }
+import ./village { Amounts, PathId, Stall, Way, Wind }
 
 // A hidden tab gets no frames, and the fair waits for it to come back.
 const longest_frame_seconds = 0.25
@@ -19,6 +19,20 @@ var screen: HTMLCanvasElement? = none
 
 // The fair changes at every step, so the views read these parts of it, which change less often.
 pub live board = @today.board
+pub live prizes = @today.prizes
+pub live are_rivals_resting = @today.are_rivals_resting
+
+// Numbers that changed at every step couldn't be read, so the heaps are counted a few times a
+// second.
+pub var counted_heaps = @today.crowd.heaps
+
+pub table Pace | label: Str | speed: F64 {
+  paused       | "Pause"    | 0.0
+  stroll       | "Stroll"   | 1.0
+  hurry        | "Hurry"    | 5.0
+}
+
+pub var pace = Pace.stroll
 
 // The post whose menu is open, and the way that the player is thinking of pointing it.
 pub var open_post: PathId? = none
@@ -39,6 +53,12 @@ fn seed() -> Int {
 pub fn show_on(canvas: HTMLCanvasElement) { @screen = canvas }
 
 pub fn choose(stall: Stall) { @today.board.choose(stall) }
+
+pub fn set_pace(chosen: Pace) { @pace = chosen }
+
+pub fn set_wind(wind: Wind) { @today.board.set_wind(wind) }
+
+pub fn rest_rivals(should_rest: Bool) { @today.are_rivals_resting = should_rest }
 
 pub fn open(id: PathId) { (@open_post, @tried_way) = (id, none) }
 
@@ -74,6 +94,13 @@ task find_gpu {
   }
 }
 
+task count_heaps {
+  loop {
+    await sleep(250ms)
+    @counted_heaps = @today.crowd.heaps
+  }
+}
+
 task play {
   run while @has_gpu == true and @screen is some(canvas)
 
@@ -84,7 +111,7 @@ task play {
     now = await Window.next_frame()
     seconds = min((now - last_frame) / 1000.0, longest_frame_seconds)
     last_frame = now
-    steps_due += seconds * F64(steps_per_second)
+    steps_due += seconds * @pace.speed * F64(steps_per_second)
     while steps_due >= 1.0 {
       @today.step()
       steps_due -= 1.0

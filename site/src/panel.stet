@@ -1,7 +1,8 @@
 // The panel beside the green.
 import icons { Icon }
 import ./board { ribbon_count }
-import ./game
+import ./game { Pace }
+import ./ledger { Ledger }
 import ./overlay { Dot }
 import ./stalls
 import ./words
@@ -16,6 +17,8 @@ pub view Panel() {
       </p>
     </header>
     <YourStall/>
+    <Ledger/>
+    <Controls/>
   </aside>
 }
 
@@ -40,6 +43,40 @@ view YourStall() {
       <button class="small" disabled={@spare == ribbon_count} on.click={game.untie_all()}>
         "Untie all"
       </button>
+    </div>
+  </section>
+}
+
+view Controls() {
+  <section class="controls">
+    <label class="wind">
+      <span>"The wind takes {game.board.wind}%"</span>
+      <input
+        type="range"
+        aria-label="Wind"
+        min="5"
+        max="60"
+        value={game.board.wind}
+        on.input={game.set_wind(value)}
+      />
+    </label>
+    <div class="row">
+      <div class="segmented" role="group" aria-label="Pace">
+        for pace in Pace.all {
+          <button class="small" aria-pressed={game.pace == pace} on.click={game.set_pace(pace)}>
+            {pace.label}
+          </button>
+        }
+      </div>
+      <label class="end">
+        <input
+          type="checkbox"
+          role="switch"
+          checked={game.are_rivals_resting}
+          on.change={game.rest_rivals(checked)}
+        />
+        "Rivals rest"
+      </label>
     </div>
   </section>
 }

@@ -1,0 +1,54 @@
+// The table that sets each stall's live heap beside its calculated share.
+import fields
+import extra/data_table
+import ./game
+import ./overlay { Dot }
+import ./stalls
+import ./village { Stall, stall_count }
+
+pub data Entry { stall: Stall, name: Text, heap: Int, ring: Int, prizes: Int }
+pub Entry is fields.Fields
+
+pub view Ledger() {
+  live entries = List.filled_by(stall_count, stall => Entry {
+    stall,
+    name: stalls.name(stall),
+    heap: game.counted_heaps[stall],
+    ring: game.board.shares[stall],
+    prizes: game.prizes[stall],
+  })
+
+  live columns = [
+    data_table.column("name", "Stall", width: 128),
+    data_table.column("heap", "Heap", numeric: true),
+    data_table.column("ring", "Ring", numeric: true),
+    data_table.column("prizes", "Wins", width: 56, numeric: true),
+  ]
+
+  live table = data_table.table(
+    @entries,
+    entry => entry.name,
+    @columns,
+    default_sort: "-ring",
+    is_paged: false,
+  )
+
+  <section class="ledger">
+    <data_table.Table table={@table} label="The stalls" cards={false}>
+      view cell(entry, field) {
+        match field {
+          "name" => <span class.mine={entry.stall == game.board.player}>
+            <Dot stall={entry.stall}/>{entry.name}
+          </span>
+          "heap" => "{entry.heap.with_commas()}"
+          "ring" => "{entry.ring.with_commas()}"
+          else => if entry.prizes > 0 { "{entry.prizes}" }
+        }
+      }
+    </data_table.Table>
+    <p class="totals muted">
+      "{@entries.sum(entry => entry.heap).with_commas()} in the heaps, and "
+      "{@entries.sum(entry => entry.ring).with_commas()} in the rings"
+    </p>
+  </section>
+}

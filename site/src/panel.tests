@@ -1,0 +1,45 @@
+import test_tabs { BrowserTab, css, wait }
+import ./visitor { open_fair }
+
+fn column(tab: BrowserTab, number: Int) -> List<Text> {
+  tab.texts(css(".ledger tbody td:nth-child({number})"))
+}
+
+fn figures(tab: BrowserTab, number: Int) -> List<Int> {
+  column(tab, number).map(text => text.replace(",", "").to_int() else panic("not a number"))
+}
+
+test "the ledger ranks the stalls by their rings, and both of its columns add up" with test_tabs {
+  set_time_limit(3m)
+  tab = open_fair()
+  expect column(tab, 1)[..3] == ["Puppets", "Tombola", "Coconut Shy"]
+  expect figures(tab, 3)[..3] == [27_135, 21_766, 14_603]
+  expect figures(tab, 2) != figures(tab, 3)
+  expect figures(tab, 2).sum() == 100_000 and figures(tab, 3).sum() == 100_000
+  expect tab.is_visible("100,000 in the heaps, and 100,000 in the rings")
+}
+
+test "while the rivals rest, the heaps catch up with their rings" with test_tabs {
+  set_time_limit(3m)
+  tab = open_fair()
+  rings = figures(tab, 3)
+  tab.click("Rivals rest")
+  tab.click("Hurry")
+  wait(15s)
+  expect figures(tab, 3) == rings
+  for row, heap in figures(tab, 2) { expect (heap - rings[row]).abs() < 500 }
+}
+
+test "a pause stops the tickets, and a stronger wind evens out the rings" with test_tabs {
+  set_time_limit(3m)
+  tab = open_fair()
+  tab.click("Pause")
+  wait(500ms)
+  heaps = figures(tab, 2)
+  wait(2s)
+  expect figures(tab, 2) == heaps
+
+  tab.type("Wind", "60")
+  expect tab.is_visible("The wind takes 60%")
+  expect figures(tab, 3).all(ring => 5000 < ring < 16_000)
+}

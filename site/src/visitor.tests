@@ -1,0 +1,63 @@
+// What the tests of the page share: opening a known fair, and looking at its picture.
+import test_tabs { BrowserTab, TestColor, css, open_blank_tab, wait }
+import ./layout { Layout }
+import ./village { Stall }
+
+// Drawing is slow without a real GPU, so it's off except when a test looks.
+pub fn open_fair(width: Int = 1100, height: Int = 700) -> BrowserTab {
+  tab = open_blank_tab()
+  tab.add_gpu()
+  tab.resize(width, height)
+  tab.set_frame_rate(4)
+  tab.visit("/#7")
+  tab.set_gpu_drawing(false)
+  wait(250ms)
+  tab
+}
+
+pub fn look(tab: BrowserTab) {
+  tab.set_gpu_drawing(true)
+  wait(500ms)
+  tab.set_gpu_drawing(false)
+}
+
+// The color at a place on the green, which is 146 by 118 and is fitted to the canvas.
+pub fn color_on_green(tab: BrowserTab, x: F64, y: F64) -> TestColor {
+  box = tab.bounding_box(css("canvas"))
+  scale = min(max(box.width, box.height) / 146.0, min(box.width, box.height) / 118.0)
+  tab.color_at(css("canvas"), box.width / 2.0 + x * scale, box.height / 2.0 + y * scale)
+}
+
+pub fn is_red(color: TestColor) -> Bool { color.r > 130 and color.r > color.g * 3 / 2 }
+
+pub fn is_blue(color: TestColor) -> Bool { color.b > 130 and color.b > color.r * 3 / 2 }
+
+pub fn brightness(color: TestColor) -> Int { (color.r + color.g + color.b) / 3 }
+
+pub fn is_white(color: TestColor) -> Bool { min(color.r, min(color.g, color.b)) > 180 }
+
+pub fn is_magenta(color: TestColor) -> Bool {
+  color.b > 130 and min(color.r, color.b) > color.g * 3 / 2
+}
+
+// A place near the signpost on the path between two stalls, measured along it and to one side.
+pub fn color_by_post(tab: BrowserTab, from: Stall, to: Stall, along: F32, aside: F32) -> TestColor {
+  lane = Layout(1.5).lane(from, to)
+  at = lane.point(0.5) + lane.heading() * along + lane.heading().perpendicular() * aside
+  color_on_green(tab, F64(at.x), F64(at.y))
+}
+
+// An arrow's cream border is furthest from its middle at the barbs, just ahead of the post.
+pub fn shows_sign(tab: BrowserTab, from: Stall, to: Stall) -> Bool {
+  barbs = [-1.35, 1.35].map(aside => color_by_post(tab, from, to, 0.9, F32(aside)))
+  barbs.all(barb => barb.r > 160 and barb.g > 150)
+}
+
+pub fn is_gold(color: TestColor) -> Bool {
+  color.r > 170 and color.g > 130 and color.b < color.r * 2 / 3
+}
+
+pub fn point_sign(tab: BrowserTab, between: Str, choice: Str) {
+  tab.click("Signpost between {between}")
+  tab.click(css("[role=menuitemradio]", showing: choice))
+}
