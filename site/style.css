@@ -29,6 +29,17 @@ canvas { position: absolute; inset: 0; width: 100%; height: 100%; touch-action: 
 .post-menu .tried { background: #ffce5c26; }
 .post-menu b { margin-inline-start: auto; padding-inline-start: 1rem; font-variant-numeric: tabular-nums; }
 
+.bell {
+  position: absolute; top: 0.6rem; left: 50%; translate: -50%; display: flex; align-items: center; gap: 0.55em;
+  margin: 0; padding: 0.25em 1em; border: 1px solid #ffce5c55; border-radius: 2em; white-space: nowrap; pointer-events: none;
+  font-size: clamp(11px, 1.7cqmin, 17px); font-variant-numeric: tabular-nums; color: #fff4dc; background: #0b1219d9;
+}
+.bell :is(b, svg) { color: var(--gold); }
+.bell.rung { font: clamp(14px, 2.8cqmin, 28px) var(--font-heading); box-shadow: 0 0 2em #ffce5c66; }
+
+.gain { font-size: clamp(13px, 2.5cqmin, 24px); color: #fff; text-shadow: 0 1px 3px #000, 0 0 8px #000; opacity: 0; animation: rise 3.5s ease-out; }
+@keyframes rise { from { translate: 0 1em; } 10%, 70% { opacity: 1; } to { translate: 0 -0.8em; } }
+
 /* The panel. */
 aside {
   display: flex; flex-direction: column; gap: 0.8rem; padding: 1rem 1.1rem; overflow-y: auto;
@@ -60,6 +71,10 @@ h2 { margin: 0; font-size: 1.2rem; }
 .wind { display: flex; align-items: center; }
 .wind span { flex: 0 0 9rem; }
 .wind input { flex: 1; min-width: 0; }
+
+.news { flex: 1 0 5.5rem; contain: size; overflow: hidden; margin: 0; padding: 0.6rem 0 0; list-style: none; border-top: 1px solid #fff1; font-size: 0.93em; line-height: 1.35; color: #98a1aa; mask: linear-gradient(#000 70%, #0000); }
+.news li { margin: 0 0 0.35rem; }
+.news li:first-child { color: #fff4dc; }
 
 @media (max-aspect-ratio: 1) {
   main { position: static; display: block; }

@@ -1,6 +1,7 @@
 // The page.
 import browser
 import widgets/toasts
+import ./crier { Bell, Gains }
 import ./game
 import ./overlay { Overlay }
 import ./panel { Panel }
@@ -13,7 +14,11 @@ view Page() {
         aria-label="Twelve stalls on a village green, with streams of raffle tickets between them."
         on.mount={game.show_on(element)}
       ></canvas>
-      if game.has_gpu == true { <Overlay/> }
+      if game.has_gpu == true {
+        <Overlay/>
+        <Gains/>
+        <Bell/>
+      }
       if game.has_gpu == false { <p class="no-gpu">"This page needs WebGPU."</p> }
     </div>
     <Panel/>

@@ -21,7 +21,7 @@ const pause_after_pass = 12
 // This ticket is in a batch that makes its last hop just before the bell.
 pub const golden_ticket: TicketId = 100 * batch_size
 
-const most_news = 12
+const most_news = 6
 
 pub type Event = moved(Move) | circle_closed(Circle) | won(Stall) | repainted
 pub data News { key id: Int, step: Int, event: Event }
@@ -82,6 +82,15 @@ pub fn Fair.golden_stall(self) -> Stall { @crowd.tickets[golden_ticket].stall }
 
 pub fn Fair.seconds_to_bell(self) -> Int {
   (raffle_steps - @steps % raffle_steps).ceil_div(steps_per_second)
+}
+
+// The stall that has just won, for as long as it's celebrating.
+pub fn Fair.winner(self) -> Stall? {
+  for news in @news {
+    if news.event is :won(stall) and @steps - news.step < warden_delay { return stall }
+  }
+
+  none
 }
 
 fn Fair.ring_bell(edit self) {

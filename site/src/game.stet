@@ -19,6 +19,10 @@ var screen: HTMLCanvasElement? = none
 
 // The fair changes at every step, so the views read these parts of it, which change less often.
 pub live board = @today.board
+pub live news = @today.news
+pub live seconds_to_bell = @today.seconds_to_bell()
+pub live golden_stall = @today.golden_stall()
+pub live winner = @today.winner()
 pub live prizes = @today.prizes
 pub live are_rivals_resting = @today.are_rivals_resting
 

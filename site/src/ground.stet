@@ -10,6 +10,7 @@ import ./paint { Paint }
 import ./piles { Pile }
 import ./stage { Stage }
 import ./village { path_count }
+import ./wheel
 
 const moonlight = rgb(0.15, 0.24, 0.55)
 const lamplight = rgb(1, 0.68, 0.36)
@@ -102,7 +103,9 @@ fn trees(plan: Layout) -> List<Tree> {
 
 fn is_wooded(at: Vec2) -> Bool {
   reach = (at / vec2(77, 61)).abs()
-  reach.x.powi(3) + reach.y.powi(3) > 1 and (at - pond_place).length() > 17
+  reach.x.powi(3) + reach.y.powi(3) > 1
+    and (at - pond_place).length() > 17
+    and (at - wheel.place).length() > 17
 }
 
 fn Tree.color_at(self, at: Vec2, stage: Stage) -> Rgba {

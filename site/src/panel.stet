@@ -1,6 +1,7 @@
 // The panel beside the green.
 import icons { Icon }
 import ./board { ribbon_count }
+import ./crier { NewsList }
 import ./game { Pace }
 import ./ledger { Ledger }
 import ./overlay { Dot }
@@ -19,6 +20,7 @@ pub view Panel() {
     <YourStall/>
     <Ledger/>
     <Controls/>
+    <NewsList/>
   </aside>
 }
 

@@ -5,17 +5,20 @@ import gpu
 import graphics { Frame }
 import shading { exp, transparent }
 import ./bunting { Bunting }
-import ./fair { Fair, steps_per_second }
+import ./fair { Fair, raffle_steps, steps_per_second }
 import ./film
+import ./golden
 import ./ground
 import ./layout { Layout }
 import ./piles
 import ./rings { Rings }
 import ./signposts { Signposts }
+import ./sparks
 import ./stage { Stage }
 import ./swarm { Swarm }
 import ./tents
 import ./village { Amounts }
+import ./wheel
 
 pub type Scene { swarm: Swarm, rings: Rings, signposts: Signposts, bunting: Bunting }
 
@@ -51,17 +54,22 @@ pub fn Scene.draw(
     pixel: plan.camera.size.y / F32(frame.height),
   }
 
-  heaps = gpu.Buffer.of(piles.all(fair.crowd, plan))
+  all_piles = piles.all(fair.crowd, plan)
+  heaps = gpu.Buffer.of(all_piles)
+  elapsed = F32(fair.steps % raffle_steps) / raffle_steps
   @swarm.arrange(heaps, stage)
   picture = frame.render_to_texture(frame.width, frame.height, transparent, (edit pass) => {
     pass.camera = plan.camera
     ground.draw(edit pass, heaps, stage)
+    wheel.draw(edit pass, elapsed, heaps, stage)
     @swarm.draw(edit pass, :ground, stage)
     @rings.draw(edit pass, preview, stage)
     tents.draw(edit pass, heaps, stage)
     @swarm.draw(edit pass, :air, stage)
     @bunting.draw(edit pass, fair.board.signs, stage)
     @signposts.draw(edit pass, stage)
+    golden.draw(edit pass, fair, all_piles, stage)
+    sparks.draw(edit pass, sparks.fireflies(stage) + sparks.fireworks(fair, stage))
   })
 
   film.develop(frame, picture)

@@ -1,4 +1,7 @@
 // How the page puts things into words.
+import ./circles { Circle }
+import ./fair { Event }
+import ./rivals { Move }
 import ./stalls { name }
 import ./village { PathId, Way }
 
@@ -24,4 +27,30 @@ pub fn post(id: PathId) -> Text {
 pub fn way(id: PathId, pointing: Way) -> Text {
   sign = village.sign_on(id, pointing) else return "No sign"
   "{name(sign.from)} → {name(sign.to)}"
+}
+
+pub fn clock(seconds: Int) -> Text { "{seconds / 60}:{(seconds % 60).zero_pad(2)}" }
+
+pub fn event(what: Event) -> Text {
+  match what {
+    :moved(move) => "{name(move.rival)} {deed(move)} ({signed(move.gain)})."
+    :circle_closed(members) => "{listed(members)} close a circle. Only the wind gets out."
+    :won(winner) => "The bell! {name(winner)} holds the golden ticket."
+    :repainted => "The warden repaints the signs for a new raffle."
+  }
+}
+
+fn deed(move: Move) -> Text {
+  match (move.taken_down, move.put_up) {
+    (some(down), some(up)) => "points to {name(up.neighbor)} instead of {name(down.neighbor)}"
+    (some(down), none) => "takes down its sign to {name(down.neighbor)}"
+    (none, some(up)) => "puts up a sign to {name(up.neighbor)}"
+    (none, none) => "stands pat"
+  }
+}
+
+// A circle has at least three members.
+fn listed(members: Circle) -> Text {
+  names = members.map(member => Text(name(member)))
+  "{names[..names.size - 1].join(", ")} and {names[names.size - 1]}"
 }
