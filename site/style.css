@@ -79,5 +79,6 @@ h2 { margin: 0; font-size: 1.2rem; }
 @media (max-aspect-ratio: 1) {
   main { position: static; display: block; }
   .green { height: min(72svh, 130vw); }
+  canvas { touch-action: pan-y; }
   aside { border: 0; }
 }

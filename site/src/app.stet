@@ -13,6 +13,11 @@ view Page() {
         role="img"
         aria-label="Twelve stalls on a village green, with streams of raffle tickets between them."
         on.mount={game.show_on(element)}
+        on.pointerdown={if event.button == 0 { game.point(event, true) }}
+        on.pointermove={game.move_pointer(event)}
+        on.pointerup={game.let_go()}
+        on.pointercancel={game.let_go()}
+        on.pointerleave={game.let_go()}
       ></canvas>
       if game.has_gpu == true {
         <Overlay/>

@@ -2,7 +2,7 @@ import test_tabs { css, open_blank_tab, wait }
 import ./layout { Layout }
 import ./visitor {
   brightness, color_on_green, is_blue, is_gold, is_magenta, is_red, is_white, look, open_fair,
-  point_sign, shows_sign,
+  point_sign, press_on_green, shows_sign,
 }
 
 test "each stall has a heap of its own color" with test_tabs {
@@ -116,6 +116,18 @@ test "the player can take over another stall" with test_tabs {
   tab.click("Play as Puppets")
   expect tab.texts(css(".yours h2, .place")) == ["Puppets", "1st"]
   expect tab.texts(css(".stall-name[aria-pressed=true]")) == ["★ Puppets"]
+}
+
+test "a press sweeps the tickets from under it" with test_tabs {
+  set_time_limit(3m)
+  tab = open_fair()
+  look(tab)
+  expect is_blue(color_on_green(tab, 6.5, 14.0))
+
+  press_on_green(tab, 6.5, 14.0)
+  wait(500ms)
+  look(tab)
+  expect not is_blue(color_on_green(tab, 6.5, 14.0))
 }
 
 test "without WebGPU, the page says so" with test_tabs {

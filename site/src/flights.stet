@@ -62,7 +62,7 @@ pub fn Flight.flake(self, id: u32, age: F32, from: Pile, to: Pile, stage: Stage)
   color = paper.mix(white, luck(id, 2).powi(20) * 0.5) * (light * (0.4 + luck(id, 3) * 0.7))
   faded = if @is_blown { lift } else { 0 }
   Flake {
-    at,
+    at: stage.breeze.stir(at, luck(id, 6), stage.time),
     across: heading * (half_size.x * (1 - faded * 0.25)),
     down: heading.perpendicular() * (half_size.y * face * (1 - faded * 0.25)),
     color: color.mix(windswept, faded * 0.2)

@@ -2,8 +2,10 @@
 import browser
 import gpu
 import graphics
+import shading { vec2 }
 import widgets/toasts
 import ./advice
+import ./breeze { Touch }
 import ./fair { Fair, steps_per_second }
 import ./layout { Layout }
 import ./scene { Scene }
@@ -15,6 +17,7 @@ const longest_frame_seconds = 0.25
 var today = Fair(seed())
 pub var plan = Layout(1.3)
 pub var has_gpu: Bool? = none
+var touch: Touch? = none
 var screen: HTMLCanvasElement? = none
 
 // The fair changes at every step, so the views read these parts of it, which change less often.
@@ -55,6 +58,21 @@ fn seed() -> Int {
 }
 
 pub fn show_on(canvas: HTMLCanvasElement) { @screen = canvas }
+
+// Pressing on a heap raises a gust there, for as long as it's held.
+pub fn point(event: PointerEvent, is_pressed: Bool) {
+  uv = vec2(F32(event.x / max(event.width, 1.0)), F32(event.y / max(event.height, 1.0)))
+  at = @plan.from_picture(uv)
+  @touch = Touch { at, is_pressed }
+  @today.gust = if is_pressed { @plan.stall_at(at, @today.crowd.heaps) } else { none }
+}
+
+pub fn move_pointer(event: PointerEvent) { point(event, @touch?.is_pressed == true) }
+
+pub fn let_go() {
+  @touch = none
+  @today.gust = none
+}
 
 pub fn choose(stall: Stall) { @today.board.choose(stall) }
 
@@ -123,7 +141,7 @@ task play {
 
     graphics.resize_to_display(canvas)
     @plan = Layout(F32(max(canvas.width, 1)) / F32(max(canvas.height, 1)))
-    picture.follow(@today, F32(seconds))
+    picture.follow(@today, @touch, F32(seconds))
     picture.draw(canvas, @today, @plan, @preview)
   }
 }

@@ -1,7 +1,7 @@
 // Where things stand on the green. Its middle is (0, 0), and y runs down.
 import shading { Camera2d, Vec2, random, sqrt, vec2 }
 import ./paint
-import ./village { PathId, Stall, stall_count, ticket_count }
+import ./village { Amounts, PathId, Stall, stall_count, ticket_count }
 
 const places: [Vec2; stall_count] = [
   vec2(-38, -37), vec2(-1, -41), vec2(37, -38),
@@ -77,3 +77,12 @@ pub fn Lane.progress_at(self, at: Vec2) -> F32 {
 
 // Whether something as large as a tree would show if it stood here.
 pub fn Layout.is_near_view(self, at: Vec2) -> Bool { paint.to_box(at, @camera.size * 0.5) < 10 }
+
+// The stall whose heap or tent is at this place, with a little to spare for a finger.
+pub fn Layout.stall_at(self, at: Vec2, heaps: Amounts) -> Stall? {
+  for stall, heap in heaps {
+    if (at - @place(stall)).length() < radius_for(heap) + 1.5 { return stall }
+  }
+
+  none
+}

@@ -1,5 +1,5 @@
 import test_tabs { BrowserTab, css, wait }
-import ./visitor { open_fair }
+import ./visitor { open_fair, press_on_green }
 
 fn column(tab: BrowserTab, number: Int) -> List<Text> {
   tab.texts(css(".ledger tbody td:nth-child({number})"))
@@ -42,4 +42,19 @@ test "a pause stops the tickets, and a stronger wind evens out the rings" with t
   tab.type("Wind", "60")
   expect tab.is_visible("The wind takes 60%")
   expect figures(tab, 3).all(ring => 5000 < ring < 16_000)
+}
+
+// Tombola's only sign leads to Puppets, which is first in the ledger.
+test "a gust at one stall starves the next, which recovers when it's let go" with test_tabs {
+  set_time_limit(3m)
+  tab = open_fair()
+  tab.click("Rivals rest")
+  tab.click("Hurry")
+  press_on_green(tab, 0.0, 14.0)
+  wait(4s)
+  expect figures(tab, 2)[0] < 15_000 and figures(tab, 3)[0] == 27_135
+
+  tab.pointer_up()
+  wait(8s)
+  expect figures(tab, 2)[0] > 25_000
 }

@@ -4,6 +4,7 @@ import browser
 import gpu
 import graphics { Frame }
 import shading { exp, transparent }
+import ./breeze { Breeze, Touch }
 import ./bunting { Bunting }
 import ./fair { Fair, raffle_steps, steps_per_second }
 import ./film
@@ -20,7 +21,13 @@ import ./tents
 import ./village { Amounts }
 import ./wheel
 
-pub type Scene { swarm: Swarm, rings: Rings, signposts: Signposts, bunting: Bunting }
+pub type Scene {
+  swarm: Swarm,
+  rings: Rings,
+  signposts: Signposts,
+  bunting: Bunting,
+  breeze: Breeze = Breeze {},
+}
 
 pub fn Scene.new(fair: Fair) -> Scene {
   Scene {
@@ -32,9 +39,10 @@ pub fn Scene.new(fair: Fair) -> Scene {
 }
 
 // `seconds` is real time, so a sign still swings round while the fair is paused.
-pub fn Scene.follow(edit self, fair: Fair, seconds: F32) {
+pub fn Scene.follow(edit self, fair: Fair, touch: Touch?, seconds: F32) {
   amount = 1 - exp(seconds * -6)
   @swarm.catch_up(fair)
+  @breeze.ease(touch, amount)
   @rings.ease(fair.board.shares, amount)
   @signposts.ease(fair.board, amount)
   @bunting.ease(fair.board.signs, amount)
@@ -52,6 +60,7 @@ pub fn Scene.draw(
     plan,
     time: F32(fair.steps) / steps_per_second,
     pixel: plan.camera.size.y / F32(frame.height),
+    breeze: @breeze,
   }
 
   all_piles = piles.all(fair.crowd, plan)

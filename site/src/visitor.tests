@@ -21,11 +21,22 @@ pub fn look(tab: BrowserTab) {
   tab.set_gpu_drawing(false)
 }
 
-// The color at a place on the green, which is 146 by 118 and is fitted to the canvas.
-pub fn color_on_green(tab: BrowserTab, x: F64, y: F64) -> TestColor {
+// The pixel for a place on the green, which is 146 by 118 and is fitted to the canvas.
+fn pixel_for(tab: BrowserTab, x: F64, y: F64) -> (F64, F64) {
   box = tab.bounding_box(css("canvas"))
   scale = min(max(box.width, box.height) / 146.0, min(box.width, box.height) / 118.0)
-  tab.color_at(css("canvas"), box.width / 2.0 + x * scale, box.height / 2.0 + y * scale)
+  (box.width / 2.0 + x * scale, box.height / 2.0 + y * scale)
+}
+
+pub fn color_on_green(tab: BrowserTab, x: F64, y: F64) -> TestColor {
+  (across, down) = pixel_for(tab, x, y)
+  tab.color_at(css("canvas"), across, down)
+}
+
+pub fn press_on_green(tab: BrowserTab, x: F64, y: F64) {
+  (across, down) = pixel_for(tab, x, y)
+  tab.point_at(css("canvas"), across, down)
+  tab.pointer_down()
 }
 
 pub fn is_red(color: TestColor) -> Bool { color.r > 130 and color.r > color.g * 3 / 2 }
