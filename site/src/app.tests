@@ -39,7 +39,7 @@ test "a ring shows the share that a heap hasn't yet reached" with test_tabs {
   expect is_white(color_on_green(tab, -51.2, 17.0))
 }
 
-// After ten seconds, Tombola moves its sign from Puppets to Pickles, and so closes a circle.
+// After six seconds, Tombola moves its sign from Puppets to Pickles, and so closes a circle.
 test "a rival's move changes the signposts, and a circle gets bunting" with test_tabs {
   set_time_limit(3m)
   tab = open_fair()
@@ -47,7 +47,7 @@ test "a rival's move changes the signposts, and a circle gets bunting" with test
   expect shows_sign(tab, 8, 7) and not shows_sign(tab, 7, 8) and not shows_sign(tab, 8, 9)
   expect brightness(color_on_green(tab, 19.0, 10.6)) < 110
 
-  wait(12s)
+  wait(7s)
   look(tab)
   expect shows_sign(tab, 8, 9) and not shows_sign(tab, 8, 7)
   expect is_white(color_on_green(tab, 19.0, 10.6))

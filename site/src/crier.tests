@@ -1,19 +1,24 @@
-import test_tabs { css, role, wait }
+import test_tabs { BrowserTab, css, role, wait }
 import ./visitor { brightness, color_on_green, is_gold, look, open_fair }
 
 test "the crier reports each move and circle, latest first" with test_tabs {
   set_time_limit(3m)
   tab = open_fair()
-  expect tab.texts(role(:timer)) == ["1:24"]
+  expect tab.texts(role(:timer)) == ["1:07"]
   expect tab.texts(css(".news li")) == ["The rivals are eyeing the signposts."]
 
   wait(12s)
   expect tab.texts(css(".news li")) == [
+    "Coconut Shy takes down its sign to Tombola (+1,177).",
     "Tombola, Pickles and Fiddlers close a circle. Only the wind gets out.",
-    "Tombola points to Pickles instead of Puppets (+3,811).",
-    "Ices takes down its sign to Puppets (+756).",
+    "Tombola points to Pickles instead of Puppets (+3,947).",
   ]
-  expect tab.count(css(".gain")) == 2
+  expect tab.texts(css(".gain")) == ["+1,177", "+3,947"]
+}
+
+// One pixel could fall between the sparks, so this is the average of several.
+fn light_over_pickles(tab: BrowserTab) -> Int {
+  [35.0, 36.5, 38.0, 39.5, 41.0].sum(x => brightness(color_on_green(tab, x, 5.0))) / 5
 }
 
 test "the wheel counts down to the bell, and the golden ticket's stall gets fireworks"
@@ -21,22 +26,21 @@ test "the wheel counts down to the bell, and the golden ticket's stall gets fire
   set_time_limit(5m)
   tab = open_fair()
   tab.click("Hurry")
-  wait(16500ms)
+  wait(13250ms)
   tab.click("Pause")
   look(tab)
 
   // The ticket has just landed. Nearly all of the wheel's lamps are lit, such as the one at its
   // left.
-  expect tab.is_visible("The golden ticket is at Coconut Shy")
-  expect is_gold(color_on_green(tab, -14.0, -13.6))
+  expect tab.is_visible("The golden ticket is at Pickles")
+  expect is_gold(color_on_green(tab, 42.0, 14.0))
   expect brightness(color_on_green(tab, 48.0, 40.0)) > 200
-  sky = brightness(color_on_green(tab, -19.0, -25.0))
+  sky = light_over_pickles(tab)
 
   tab.click("Stroll")
-  wait(500ms)
   look(tab)
-  expect tab.is_visible("Coconut Shy wins the raffle")
+  expect tab.is_visible("Pickles wins the raffle")
   expect tab.texts(css(".ledger tbody td:nth-child(4)")).filter(wins => wins != "") == ["1"]
   expect brightness(color_on_green(tab, 48.0, 40.0)) < 170
-  expect brightness(color_on_green(tab, -19.0, -25.0)) > sky + 30
+  expect light_over_pickles(tab) > sky + 30
 }

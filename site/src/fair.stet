@@ -8,7 +8,7 @@ import ./rivals { Move }
 import ./village { Amounts, Exits, Signs, Stall, Way, path_count, stall_count }
 
 pub const steps_per_second = 60
-pub const raffle_steps = 20 * round_steps
+pub const raffle_steps = 16 * round_steps
 
 // The warden waits for the fireworks to finish.
 const warden_delay = 5 * steps_per_second

@@ -28,7 +28,11 @@ fn best_move(board: Board, rival: Stall) -> Move? {
   var moves = List<Move>()
   for taken_down in own {
     for put_up in bare {
-      shares = forecast.shares(signs_after(board.signs, taken_down, put_up), board.wind)
+      signs = signs_after(board.signs, taken_down, put_up)
+
+      // Becoming a dead end can pay a little, but a village of dead ends could never form circles.
+      if village.exits_from(signs, rival).is_empty() { continue }
+      shares = forecast.shares(signs, board.wind)
       moves.push(Move { rival, taken_down, put_up, gain: shares[rival] - board.shares[rival] })
     }
   }

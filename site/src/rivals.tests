@@ -11,6 +11,13 @@ test "a rival moves its sign to close a circle" {
   expect take_turn(edit board, 4) is none
 }
 
+test "a rival doesn't take down its last sign, even where that would pay" {
+  var board = Board(signs_of([(0, 1), (1, 2), (2, 6), (6, 5), (5, 2)]), 11, 15)
+  expect board.shares_if(0, :bare)[0] > board.shares[0] + least_gain
+  _ = take_turn(edit board, 0)
+  expect not village.exits_from(board.signs, 0).is_empty()
+}
+
 test "a rival reports just what it did and gained" (
   signs: Signs,
   wind: Wind,
@@ -42,5 +49,5 @@ test "left to themselves, the rivals form circles in most villages" {
     if not circles.find(board.signs).is_empty() { with_circles += 1 }
   }
 
-  expect with_circles >= 30
+  expect with_circles >= 34
 }
