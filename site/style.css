@@ -48,7 +48,7 @@ aside {
 aside > * { flex: none; }
 aside p { margin: 0; }
 aside header { display: block; }
-aside header p { color: #a9b1b8; line-height: 1.4; }
+aside header > p { display: inline; color: #a9b1b8; line-height: 1.4; }
 aside header strong { color: #e9e3d5; }
 h1 { margin: 0 0 0.3rem; font-size: 1.6rem; color: var(--gold); }
 h2 { margin: 0; font-size: 1.2rem; }
@@ -57,6 +57,7 @@ h2 { margin: 0; font-size: 1.2rem; }
 .yours { display: grid; gap: 0.3rem; padding: 0.6rem 0.8rem; border: 1px solid #fff2; border-radius: 0.6rem; background: #ffffff08; }
 .yours.first { border-color: var(--gold); background: #ffce5c14; }
 .yours .row { --gap: 0.4rem; }
+.sources { min-height: 2.6em; font-size: 0.85em; line-height: 1.3; }
 .place { font: 700 1.5rem/1 var(--font-heading); color: var(--gold); }
 .ribbons { display: flex; font-size: 1.25rem; color: var(--gold); }
 .ribbons .used { color: #fff3; }
@@ -75,6 +76,18 @@ h2 { margin: 0; font-size: 1.2rem; }
 .news { flex: 1 0 5.5rem; contain: size; overflow: hidden; margin: 0; padding: 0.6rem 0 0; list-style: none; border-top: 1px solid #fff1; font-size: 0.93em; line-height: 1.35; color: #98a1aa; mask: linear-gradient(#000 70%, #0000); }
 .news li { margin: 0 0 0.35rem; }
 .news li:first-child { color: #fff4dc; }
+
+.about { width: min(36rem, 92vw); max-width: none; }
+aside .about p { margin: 0.7rem 0 0; color: #e9e3d5; }
+.about :is(b, h2) { color: var(--gold); }
+
+@media (max-height: 820px) {
+  :root { --font-size: 13px; }
+  aside { gap: 0.45rem; padding-block: 0.6rem; }
+  h1 { font-size: 1.35rem; }
+  .ledger :is(td, th) { padding-block: 0.03rem; }
+  .news { flex-basis: 3.5rem; }
+}
 
 @media (max-aspect-ratio: 1) {
   main { position: static; display: block; }

@@ -1,6 +1,6 @@
-// What the player stands to gain from each thing that they could do to a signpost.
+// Where the player's share comes from, and what they stand to gain at each signpost.
 import ./board { Board }
-import ./village { PathId, Way, path_count }
+import ./village { PathId, Stall, Way, path_count }
 
 pub data Choice { id: PathId, way: Way, gain: Int }
 
@@ -21,4 +21,21 @@ pub fn hint(board: Board) -> Choice? {
   }
 
   choices.filter(choice => choice.gain > 0).max_by(choice => choice.gain)
+}
+
+// `from` is none for the wind.
+pub data Source { from: Stall?, tickets: Int }
+
+// Splits the player's share by how the tickets arrive, largest first. The wind gets what rounding
+// leaves over.
+pub fn sources(board: Board) -> List<Source> {
+  var found = List<Source>()
+  for from, exits in village.exits(board.signs) {
+    if not exits.has(board.player) { continue }
+    found.push(Source { from, tickets: board.shares[from] * (100 - board.wind) / 100 / exits.size })
+  }
+
+  by_signs = found.sum(source => source.tickets)
+  found.push(Source { from: none, tickets: board.shares[board.player] - by_signs })
+  found.sorted_by(source => -source.tickets)
 }

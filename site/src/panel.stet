@@ -1,5 +1,7 @@
 // The panel beside the green.
 import icons { Icon }
+import ./about { About }
+import ./advice
 import ./board { ribbon_count }
 import ./crier { NewsList }
 import ./game { Pace }
@@ -14,8 +16,9 @@ pub view Panel() {
       <h1>"A Raffle of Wanderers"</h1>
       <p>
         "100,000 tickets follow the signs. Each ring is the share that its heap will settle on. "
-        <strong>"Press a signpost"</strong>" to lift your stall."
+        <strong>"Press a signpost"</strong>" to lift your stall. "
       </p>
+      <About/>
     </header>
     <YourStall/>
     <Ledger/>
@@ -35,6 +38,7 @@ view YourStall() {
       <b class="place end">{words.ordinal(@place)}</b>
     </div>
     <p class="due">"Due {game.board.shares[@player].with_commas()} tickets in the long run"</p>
+    <p class="sources muted">{words.sources(advice.sources(game.board))}</p>
     <div class="row">
       <span class="ribbons" role="img" aria-label="{@spare.with_noun("ribbon", "ribbons")} left">
         for k in 0..ribbon_count {

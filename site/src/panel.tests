@@ -58,3 +58,16 @@ test "a gust at one stall starves the next, which recovers when it's let go" wit
   wait(8s)
   expect figures(tab, 2)[0] > 25_000
 }
+
+test "the panel says where the player's share comes from, and how the fair works" with test_tabs {
+  set_time_limit(3m)
+  tab = open_fair()
+  expect tab.is_visible("1,438 from the wind")
+  tab.click("Play as Puppets")
+  expect tab.is_visible("18,501 from Tombola, 7,196 from Ices, 1,438 from the wind")
+
+  tab.click("How it works")
+  expect tab.is_visible("You have 5 ribbons.")
+  tab.click("Back to the fair")
+  expect not tab.is_visible("You have 5 ribbons.")
+}

@@ -1,4 +1,5 @@
 // How the page puts things into words.
+import ./advice { Source }
 import ./circles { Circle }
 import ./fair { Event }
 import ./rivals { Move }
@@ -28,6 +29,12 @@ pub fn way(id: PathId, pointing: Way) -> Text {
   sign = village.sign_on(id, pointing) else return "No sign"
   "{name(sign.from)} → {name(sign.to)}"
 }
+
+pub fn sources(all: [Source]) -> Text {
+  all.map(source => "{source.tickets.with_commas()} from {origin(source)}").join(", ")
+}
+
+fn origin(source: Source) -> Str { name(source.from else return "the wind") }
 
 pub fn clock(seconds: Int) -> Text { "{seconds / 60}:{(seconds % 60).zero_pad(2)}" }
 

@@ -1,0 +1,46 @@
+// The dialog that explains the fair.
+import widgets/dialog
+import ./board { ribbon_count }
+
+pub view About() {
+  var is_open = false
+
+  <button class="link" on.click={@is_open = true}>"How it works"</button>
+  if @is_open {
+    <dialog.Dialog class="about" aria-label="How it works" on.close={@is_open = false}>
+      <h2>"How it works"</h2>
+      <Explanation/>
+      <footer><button class="primary" on.click={@is_open = false}>"Back to the fair"</button></footer>
+    </dialog.Dialog>
+  }
+}
+
+view Explanation() {
+  <p>
+    <b>"Tickets wander. "</b>
+    "Every few seconds, each one leaves its stall by a sign that it picks at random. Now and then "
+    "the wind drops it at any stall instead, and at a stall with no signs the wind takes them all."
+  </p>
+  <p>
+    <b>"Rings predict. "</b>
+    "No ticket knows where it's going, yet each heap settles at a size that can be calculated from "
+    "the signs and the wind alone. That's its ring. Search engines rank pages this way, as "
+    "PageRank: a sign from a busy stall is worth more than many from quiet ones."
+  </p>
+  <p>
+    <b>"Rivals scheme. "</b>
+    "A rival alters its own signs only when that will grow its ring. Soon they close circles, hung "
+    "with bunting, that pass tickets round and never out."
+  </p>
+  <p>
+    <b>"You have {ribbon_count} ribbons. "</b>
+    "Each holds one signpost however you set it, and nobody else can touch it. Break into a circle, or "
+    "close one of your own, and try for first place. Press a stall's name to play as that stall, "
+    "or hold a heap to blow its tickets off course."
+  </p>
+  <p>
+    <b>"The bell decides. "</b>
+    "When it rings, the stall that has the golden ticket wins, so your share is your chance. Then "
+    "the warden repaints most of the signs that have no ribbon."
+  </p>
+}
