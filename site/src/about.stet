@@ -10,7 +10,9 @@ pub view About() {
     <dialog.Dialog class="about" aria-label="How it works" on.close={@is_open = false}>
       <h2>"How it works"</h2>
       <Explanation/>
-      <footer><button class="primary" on.click={@is_open = false}>"Back to the fair"</button></footer>
+      <footer>
+        <button class="primary" on.click={@is_open = false}>"Back to the fair"</button>
+      </footer>
     </dialog.Dialog>
   }
 }

@@ -52,6 +52,10 @@ pub fn Board.tie(edit self, id: PathId, way: Way) {
     identical(self, old self)
   }
 
+  claim if old @can_tie(id) {
+    @ribbons.get(id) == ((old @ribbons).get(id) else (old @signs)[id])
+  }
+
   claim every other: PathId { other == id or @signs[other] == (old @signs)[other] }
 
   if not @can_tie(id) { return }
@@ -63,6 +67,7 @@ pub fn Board.tie(edit self, id: PathId, way: Way) {
 pub fn Board.untie(edit self, id: PathId) {
   claim not @ribbons.has(id)
   claim @signs[id] == ((old @ribbons).get(id) else (old @signs)[id])
+  claim every other: PathId { other == id or @signs[other] == (old @signs)[other] }
 
   before = @ribbons.swap_remove(id) else return
   @put_up(village.with_way(@signs, id, before))
@@ -71,6 +76,7 @@ pub fn Board.untie(edit self, id: PathId) {
 // ## The warden
 
 pub fn Board.repaint(edit self, id: PathId, way: Way) {
+  claim identical(@ribbons, old @ribbons)
   claim every tied, _ in @ribbons { @signs[tied] == (old @signs)[tied] }
 
   if not @ribbons.has(id) { @put_up(village.with_way(@signs, id, way)) }

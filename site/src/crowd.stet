@@ -3,6 +3,8 @@
 import random { Rng }
 import ./village { Amounts, Exits, Stall, Wind, stall_count, ticket_count }
 
+must not panic
+
 // Every ticket sets off once in a round, and is in the air for part of it.
 pub const round_steps = 250
 pub const flight_steps = 110

@@ -2,6 +2,8 @@
 // whole numbers, so the prover can show that nothing is lost along the way.
 import ./village { Amounts, Exits, Signs, Stall, Wind, stall_count, ticket_count }
 
+must not panic
+
 // The calculation counts in millionths of a ticket.
 const parts_per_ticket = 1_000_000
 const all_parts = ticket_count * parts_per_ticket
@@ -28,17 +30,30 @@ pub fn shares(signs: Signs, wind: Wind) -> Amounts {
 // Where the tickets are expected to be once each has moved. Whatever doesn't follow a sign is blown
 // evenly over the village, and at a stall with no signs that's all of it.
 fn after_one_hop(parts: Amounts, exits: Exits, wind: Wind) -> Amounts {
-  claim result.sum() == parts.sum()
+  proved require parts.sum() == all_parts
+  claim result.sum() == all_parts
 
   var next: Amounts = List.filled(stall_count, 0), blown = 0
   for stall, held in parts {
+    invariant blown >= 0 and next.sum() + blown == parts[..stall].sum()
+
     ways_out = exits[stall]
     each_way = if ways_out.is_empty() { 0 } else { held * (100 - wind) / 100 / ways_out.size }
-    for exit in ways_out { next[exit] += each_way }
+    for done, exit in ways_out {
+      invariant next.sum() + blown == parts[..stall].sum() + each_way * done
+
+      next[exit] += each_way
+    }
+
     blown += held - each_way * ways_out.size
   }
 
-  for stall, part in spread_evenly(blown) { next[stall] += part }
+  scattered = spread_evenly(blown)
+  for stall, part in scattered {
+    invariant next.sum() + blown == all_parts + scattered[..stall].sum()
+
+    next[stall] += part
+  }
 
   next
 }

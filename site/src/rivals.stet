@@ -15,6 +15,8 @@ pub data Post { id: PathId, way: Way, neighbor: Stall }
 
 // Makes the move that raises this rival's share most, if there's one that's worth making.
 pub fn take_turn(edit board: Board, rival: Stall) -> Move? {
+  claim identical(board, old board) or board.shares[rival] > (old board).shares[rival]
+
   move = try best_move(board, rival)
   board.consider(rival, signs_after(board.signs, move.taken_down, move.put_up))
   move

@@ -50,6 +50,10 @@ pub fn sign_on(id: PathId, way: Way) -> Sign? {
 
 // The stalls that a stall's signs lead to.
 pub fn exits_from(signs: Signs, stall: Stall) -> List<Stall> {
+  claim every to: Stall {
+    result.has(to) == any id: PathId { sign_on(id, signs[id]) == Sign { from: stall, to } }
+  }
+
   var found = List<Stall>()
   for id in 0..path_count {
     if sign_on(id, signs[id]) is some(sign) and sign.from == stall { found.push(sign.to) }
