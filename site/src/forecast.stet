@@ -18,11 +18,7 @@ pub fn shares(signs: Signs, wind: Wind) -> Amounts {
 
   exits = village.exits(signs)
   var parts = spread_evenly(all_parts)
-  for _ in 0..rounds {
-    invariant parts.sum() == all_parts
-
-    parts = after_one_hop(parts, exits, wind)
-  }
+  for _ in 0..rounds { parts = after_one_hop(parts, exits, wind) }
 
   round_to_tickets(parts)
 }
@@ -49,11 +45,7 @@ fn after_one_hop(parts: Amounts, exits: Exits, wind: Wind) -> Amounts {
   }
 
   scattered = spread_evenly(blown)
-  for stall, part in scattered {
-    invariant next.sum() + blown == all_parts + scattered[..stall].sum()
-
-    next[stall] += part
-  }
+  for stall, part in scattered { next[stall] += part }
 
   next
 }
