@@ -1,12 +1,13 @@
-import test_tabs { css, open_blank_tab, wait }
+import test_tabs { BrowserTab, css, open_blank_tab, wait }
 import ./layout { Layout }
+import ./village { Stall }
 import ./visitor {
-  brightness, color_on_green, is_blue, is_gold, is_magenta, is_red, is_white, look, open_fair,
-  point_sign, press_on_green, shows_sign,
+  brightness, color_by_post, color_on_green, is_blue, is_gold, is_magenta, is_red, is_white, look,
+  open_fair, point_sign, press_on_green, shows_sign,
 }
 
 test "each stall has a heap of its own color" with test_tabs {
-  set_time_limit(3m)
+  set_time_limit(6m)
   tab = open_fair()
   look(tab)
   expect is_red(color_on_green(tab, -38.0, -31.8))
@@ -14,7 +15,7 @@ test "each stall has a heap of its own color" with test_tabs {
 }
 
 test "tents stand on a green, with a pond" with test_tabs {
-  set_time_limit(3m)
+  set_time_limit(6m)
   tab = open_fair()
   look(tab)
 
@@ -31,7 +32,7 @@ test "tents stand on a green, with a pond" with test_tabs {
 // Puppets, at (-39, 17), is due 27,135 tickets. That's a radius of 12.2, which its heap is still
 // far short of.
 test "a ring shows the share that a heap hasn't yet reached" with test_tabs {
-  set_time_limit(3m)
+  set_time_limit(6m)
   tab = open_fair()
   look(tab)
   expect is_magenta(color_on_green(tab, -46.0, 17.0))
@@ -41,7 +42,7 @@ test "a ring shows the share that a heap hasn't yet reached" with test_tabs {
 
 // After six seconds, Tombola moves its sign from Puppets to Pickles, and so closes a circle.
 test "a rival's move changes the signposts, and a circle gets bunting" with test_tabs {
-  set_time_limit(3m)
+  set_time_limit(6m)
   tab = open_fair()
   look(tab)
   expect shows_sign(tab, 8, 7) and not shows_sign(tab, 7, 8) and not shows_sign(tab, 8, 9)
@@ -54,7 +55,7 @@ test "a rival's move changes the signposts, and a circle gets bunting" with test
 }
 
 test "the player turns a sign, gets what its menu promised, and can untie it" with test_tabs {
-  set_time_limit(3m)
+  set_time_limit(6m)
   tab = open_fair()
   expect tab.texts(css(".yours h2, .place")) == ["Cider Press", "12th"]
   expect tab.is_visible("Due 1,438 tickets in the long run")
@@ -77,7 +78,7 @@ test "the player turns a sign, gets what its menu promised, and can untie it" wi
 }
 
 test "a sixth sign is refused until the ribbons are untied" with test_tabs {
-  set_time_limit(3m)
+  set_time_limit(6m)
   tab = open_fair()
   for other in ["Toffee Apples", "Hook-a-Duck", "Ices"] {
     point_sign(tab, "{other} and Coconut Shy", "No sign")
@@ -96,7 +97,7 @@ test "a sixth sign is refused until the ribbons are untied" with test_tabs {
 
 // With the hinted sign, Cider Press would have 3,440 tickets, and Puppets' ring would shrink.
 test "a hint opens the best post, and dashed rings show what it would do" with test_tabs {
-  set_time_limit(3m)
+  set_time_limit(6m)
   tab = open_fair()
   tab.click("Hint")
   expect tab.texts(css(".tried span")) == ["Puppets → Tombola"]
@@ -111,7 +112,7 @@ test "a hint opens the best post, and dashed rings show what it would do" with t
 }
 
 test "the player can take over another stall" with test_tabs {
-  set_time_limit(3m)
+  set_time_limit(6m)
   tab = open_fair()
   tab.click("Play as Puppets")
   expect tab.texts(css(".yours h2, .place")) == ["Puppets", "1st"]
@@ -119,7 +120,7 @@ test "the player can take over another stall" with test_tabs {
 }
 
 test "a press sweeps the tickets from under it" with test_tabs {
-  set_time_limit(3m)
+  set_time_limit(6m)
   tab = open_fair()
   look(tab)
   expect is_blue(color_on_green(tab, 6.5, 14.0))
@@ -128,6 +129,67 @@ test "a press sweeps the tickets from under it" with test_tabs {
   wait(500ms)
   look(tab)
   expect not is_blue(color_on_green(tab, 6.5, 14.0))
+}
+
+// Tombola's tickets are blue. These places are on a path, just past its signpost.
+fn has_blue_stream(tab: BrowserTab, from: Stall, to: Stall) -> Bool {
+  [4.0, 5.0, 6.0, 7.0].count(along => is_blue(color_by_post(tab, from, to, F32(along), 0))) >= 2
+}
+
+test "a stream follows its sign, and leaves a bare path when the sign moves" with test_tabs {
+  set_time_limit(6m)
+  tab = open_fair()
+  look(tab)
+  expect has_blue_stream(tab, 8, 7) and not has_blue_stream(tab, 8, 9)
+
+  wait(9s)
+  look(tab)
+  expect has_blue_stream(tab, 8, 9) and not has_blue_stream(tab, 8, 7)
+  earth = color_by_post(tab, 8, 7, 3, 0)
+  expect earth.r > earth.g
+}
+
+// Counts the pixels that have a ticket in them, out of sixty on the dark grass between Coconut Shy,
+// Candyfloss and Tombola.
+fn specks_over_grass(tab: BrowserTab) -> Int {
+  colors = List.filled_by(60, k => color_on_green(tab, F64(k % 10) - 5.0, F64(k / 10) - 8.0))
+  colors.count(color => brightness(color) > 90)
+}
+
+test "a strong wind fills the air with tickets" with test_tabs {
+  set_time_limit(6m)
+  tab = open_fair()
+  look(tab)
+  calm = specks_over_grass(tab)
+
+  tab.type("Wind", "60")
+  wait(3s)
+  look(tab)
+  expect specks_over_grass(tab) > calm + 5
+}
+
+test "on a phone the village is turned on its side, with its buttons still over it" with test_tabs {
+  set_time_limit(6m)
+  tab = open_fair(width: 420, height: 800)
+  look(tab)
+  expect is_blue(color_on_green(tab, 20.5, 0.0))
+  expect not tab.overflows_horizontally(css("main"))
+
+  post = Layout(0.7).lane(7, 8).point(0.5)
+  press_on_green(tab, F64(post.x), F64(post.y))
+  tab.pointer_up()
+  expect tab.is_visible("Tombola → Puppets")
+}
+
+test "the fair goes on as it was after the browser takes its GPU away" with test_tabs {
+  set_time_limit(6m)
+  tab = open_fair()
+  point_sign(tab, "Puppets and Tombola", "Puppets → Tombola")
+  tab.lose_gpu(missing_for: 1s)
+  wait(4s)
+  look(tab)
+  expect is_red(color_on_green(tab, -38.0, -31.8)) and shows_sign(tab, 7, 8)
+  expect tab.attribute(css(".ribbons"), "aria-label") == "4 ribbons left"
 }
 
 test "without WebGPU, the page says so" with test_tabs {

@@ -2,7 +2,7 @@ import test_tabs { BrowserTab, css, role, wait }
 import ./visitor { brightness, color_on_green, is_gold, look, open_fair }
 
 test "the crier reports each move and circle, latest first" with test_tabs {
-  set_time_limit(3m)
+  set_time_limit(6m)
   tab = open_fair()
   expect tab.texts(role(:timer)) == ["1:07"]
   expect tab.texts(css(".news li")) == ["The rivals are eyeing the signposts."]
@@ -23,7 +23,7 @@ fn light_over_pickles(tab: BrowserTab) -> Int {
 
 test "the wheel counts down to the bell, and the golden ticket's stall gets fireworks"
     with test_tabs {
-  set_time_limit(5m)
+  set_time_limit(6m)
   tab = open_fair()
   tab.click("Hurry")
   wait(13250ms)

@@ -66,7 +66,7 @@ pub fn Flight.flake(self, id: u32, age: F32, from: Pile, to: Pile, stage: Stage)
     across: heading * (half_size.x * (1 - faded * 0.25)),
     down: heading.perpendicular() * (half_size.y * face * (1 - faded * 0.25)),
     color: color.mix(windswept, faded * 0.2)
-      .with_alpha(1 - faded * (0.9 - luck(id, 2).powi(6) * 0.7)),
+      .with_alpha(1 - faded * (0.82 - luck(id, 2).powi(6) * 0.65)),
     is_aloft: faded > 0.5,
   }
 }
@@ -103,12 +103,13 @@ fn mound_light(at: Vec2, pile: Pile) -> F32 {
 }
 
 // Tickets hurry or dawdle to keep up with the nearest surge. Those at the sides lag, so each surge
-// is shaped like an arrowhead.
+// is shaped like an arrowhead. The stream has no width at its ends, where the seats take over.
 fn along_the_lane(id: u32, progress: F32, lane: Lane, width: F32) -> Vec2 {
   aside = (luck(id, 5) + luck(id, 4) - 1) * 0.8 + sin(progress * 9 + luck(id, 0) * tau) * 0.06
   surge = sin(F32(id / batch_size) * (tau * surges / round_steps))
+  away = saturate(sin(progress * pi) * 2)
   lead = (surge * -0.042 - abs(aside) * width * 0.035) * sin(progress * pi)
-  lane.point(progress + lead) + lane.heading().perpendicular() * (aside * width)
+  lane.point(progress + lead) + lane.heading().perpendicular() * (aside * width * away)
 }
 
 // The wind's eddies depend on the place and not the ticket, so neighbors are swept into wisps.

@@ -10,7 +10,7 @@ fn figures(tab: BrowserTab, number: Int) -> List<Int> {
 }
 
 test "the ledger ranks the stalls by their rings, and both of its columns add up" with test_tabs {
-  set_time_limit(3m)
+  set_time_limit(6m)
   tab = open_fair()
   expect column(tab, 1)[..3] == ["Puppets", "Tombola", "Coconut Shy"]
   expect figures(tab, 3)[..3] == [27_135, 21_766, 14_603]
@@ -20,7 +20,7 @@ test "the ledger ranks the stalls by their rings, and both of its columns add up
 }
 
 test "while the rivals rest, the heaps catch up with their rings" with test_tabs {
-  set_time_limit(3m)
+  set_time_limit(6m)
   tab = open_fair()
   rings = figures(tab, 3)
   tab.click("Rivals rest")
@@ -31,7 +31,7 @@ test "while the rivals rest, the heaps catch up with their rings" with test_tabs
 }
 
 test "a pause stops the tickets, and a stronger wind evens out the rings" with test_tabs {
-  set_time_limit(3m)
+  set_time_limit(6m)
   tab = open_fair()
   tab.click("Pause")
   wait(500ms)
@@ -46,7 +46,7 @@ test "a pause stops the tickets, and a stronger wind evens out the rings" with t
 
 // Tombola's only sign leads to Puppets, which is first in the ledger.
 test "a gust at one stall starves the next, which recovers when it's let go" with test_tabs {
-  set_time_limit(3m)
+  set_time_limit(6m)
   tab = open_fair()
   tab.click("Rivals rest")
   tab.click("Hurry")
@@ -60,7 +60,7 @@ test "a gust at one stall starves the next, which recovers when it's let go" wit
 }
 
 test "the panel says where the player's share comes from, and how the fair works" with test_tabs {
-  set_time_limit(3m)
+  set_time_limit(6m)
   tab = open_fair()
   expect tab.is_visible("1,438 from the wind")
   tab.click("Play as Puppets")

@@ -35,7 +35,7 @@ pub fn color_on_green(tab: BrowserTab, x: F64, y: F64) -> TestColor {
 
 pub fn press_on_green(tab: BrowserTab, x: F64, y: F64) {
   (across, down) = pixel_for(tab, x, y)
-  tab.point_at(css("canvas"), across, down)
+  tab.point_at(css(".green"), across, down)
   tab.pointer_down()
 }
 
