@@ -36,6 +36,7 @@ test "a ring shows the share that a heap hasn't yet reached" with test_tabs {
   tab = open_fair()
   look(tab)
   expect is_magenta(color_on_green(tab, -46.0, 17.0))
+  expect is_magenta(color_on_green(tab, -47.7, 17.0))
   expect brightness(color_on_green(tab, -50.2, 17.0)) < 110
   expect is_white(color_on_green(tab, -51.2, 17.0))
 }
@@ -52,6 +53,9 @@ test "a rival's move changes the signposts, and a circle gets bunting" with test
   look(tab)
   expect shows_sign(tab, 8, 9) and not shows_sign(tab, 8, 7)
   expect is_white(color_on_green(tab, 19.0, 10.6))
+
+  // Pickles, at (38, 17), is now due 24,016 tickets, so its ring has grown to a radius of 11.6.
+  expect is_white(color_on_green(tab, 49.6, 17.0))
 }
 
 test "the player turns a sign, gets what its menu promised, and can untie it" with test_tabs {
@@ -95,7 +99,7 @@ test "a sixth sign is refused until the ribbons are untied" with test_tabs {
   expect tab.is_visible("Due 1,438 tickets in the long run")
 }
 
-// With the hinted sign, Cider Press would have 3,440 tickets, and Puppets' ring would shrink.
+// With the hinted sign, Cider Press would have 3,440 tickets.
 test "a hint opens the best post, and dashed rings show what it would do" with test_tabs {
   set_time_limit(6m)
   tab = open_fair()
