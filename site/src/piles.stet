@@ -1,4 +1,5 @@
 // A stall as the shaders see it: where it is, and how far its heap of tickets reaches.
+// It is called a Pile because the prelude already has a Heap.
 import shading { Rgb, Vec2 }
 import ./crowd { Crowd }
 import ./layout { Layout }
