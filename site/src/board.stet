@@ -18,17 +18,43 @@ pub type Board {
   // The rings are never out of date, and they add up to all the tickets.
   claim @shares == forecast.shares(@signs, @wind)
   claim @shares.sum() == village.ticket_count
+  // Whatever else happens, a ribbon lasts until it's untied.
+  claim every pub method except [tie, untie] { keeps_ribbons(old self, self) }
+  claim every method except [set_wind] { @wind == old @wind }
+  claim every method except [choose] { @player == old @player }
+
+// Each ribbon is still there and remembers the same sign, and its post points the same way.
+pub spec fn keeps_ribbons(before: Board, after: Board) -> Bool {
+  identical(after.ribbons, before.ribbons)
+    and every tied, _ in before.ribbons { after.signs[tied] == before.signs[tied] }
+}
+
+// Every post but this one has the sign and the ribbon that it had.
+spec fn keeps_other_posts(before: Board, after: Board, id: PathId) -> Bool {
+  every other: PathId {
+    if other != id {
+      after.signs[other] == before.signs[other]
+        and after.ribbons.get(other) == before.ribbons.get(other)
+    }
+  }
+}
 
 pub fn Board.new(signs: Signs, player: Stall, wind: Wind) -> Board {
   Board { signs, ribbons: Map(), player, wind, shares: forecast.shares(signs, wind) }
 }
 
 pub fn Board.set_wind(edit self, wind: Wind) {
+  claim @wind == wind and @signs == old @signs
+
   @shares = forecast.shares(@signs, wind)
   @wind = wind
 }
 
-pub fn Board.choose(edit self, stall: Stall) { @player = stall }
+pub fn Board.choose(edit self, stall: Stall) {
+  claim identical(self, Board { ..old self, player: stall })
+
+  @player = stall
+}
 
 // 1 is first place, and stalls that tie share a place.
 pub fn Board.place_of(self, stall: Stall) -> Int {
@@ -46,17 +72,15 @@ pub fn Board.can_tie(self, id: PathId) -> Bool { @ribbons.has(id) or @ribbons.si
 
 // Points a post this way and ties a ribbon on it, if there's one to spare.
 pub fn Board.tie(edit self, id: PathId, way: Way) {
-  claim if old @can_tie(id) {
-    @signs[id] == way and @ribbons.has(id)
-  } else {
-    identical(self, old self)
-  }
+  spec is_refused = (old @ribbons).size == 5 and not (old @ribbons).has(id)
+  claim if is_refused { identical(self, old self) } else { @signs[id] == way }
 
-  claim if old @can_tie(id) {
+  // However often the post is turned, its ribbon remembers the sign from before it was tied.
+  claim if not is_refused {
     @ribbons.get(id) == ((old @ribbons).get(id) else (old @signs)[id])
   }
 
-  claim every other: PathId { other == id or @signs[other] == (old @signs)[other] }
+  claim keeps_other_posts(old self, self, id)
 
   if not @can_tie(id) { return }
   if not @ribbons.has(id) { @ribbons[id] = @signs[id] }
@@ -67,7 +91,7 @@ pub fn Board.tie(edit self, id: PathId, way: Way) {
 pub fn Board.untie(edit self, id: PathId) {
   claim not @ribbons.has(id)
   claim @signs[id] == ((old @ribbons).get(id) else (old @signs)[id])
-  claim every other: PathId { other == id or @signs[other] == (old @signs)[other] }
+  claim keeps_other_posts(old self, self, id)
 
   before = @ribbons.swap_remove(id) else return
   @put_up(village.with_way(@signs, id, before))
@@ -76,8 +100,8 @@ pub fn Board.untie(edit self, id: PathId) {
 // ## The warden
 
 pub fn Board.repaint(edit self, id: PathId, way: Way) {
-  claim identical(@ribbons, old @ribbons)
-  claim every tied, _ in @ribbons { @signs[tied] == (old @signs)[tied] }
+  claim @ribbons.has(id) or @signs[id] == way
+  claim keeps_other_posts(old self, self, id)
 
   if not @ribbons.has(id) { @put_up(village.with_way(@signs, id, way)) }
 }
@@ -102,10 +126,7 @@ pub fn Board.consider(edit self, rival: Stall, proposal: Signs) {
   // A rival alters a sign only when the calculation says that its own share will rise.
   claim identical(self, old self) or @shares[rival] > (old @shares)[rival]
 
-  // It never touches a ribbon or another stall's sign, and nobody plays the player's stall for
-  // them.
-  claim identical(@ribbons, old @ribbons)
-  claim every tied, _ in @ribbons { @signs[tied] == (old @signs)[tied] }
+  // It never touches another stall's sign, and nobody plays the player's stall for them.
   claim every id: PathId {
     if village.sign_on(id, (old @signs)[id]) is some(sign) and sign.from != rival {
       @signs[id] == (old @signs)[id]

@@ -24,6 +24,25 @@ test "untying puts back the sign that was there before the ribbon, however often
   expect board == open_circle(11)
 }
 
+test "each ribbon remembers its own post, through a change of wind and of stall" {
+  var board = open_circle(11)
+  ((first, _), (second, _)) = (post_for(0, 1), post_for(4, 5))
+  board.tie(first, :back)
+  board.tie(second, :back)
+  board.set_wind(40)
+  board.choose(3)
+  expect board.ribbons.size == 2 and board.signs == signs_of([(1, 0), (1, 4), (4, 8), (5, 4)])
+
+  board.untie(first)
+  expect board.signs == signs_of([(0, 1), (1, 4), (4, 8), (5, 4)])
+
+  // The second time, there's no ribbon to untie.
+  for _ in 0..2 {
+    board.untie(second)
+    expect board == Board(open_circle(11).signs, 3, 40)
+  }
+}
+
 test "a rival closes a circle, but won't open it again" {
   var board = open_circle(11)
   board.consider(4, closed_circle())
