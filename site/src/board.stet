@@ -121,23 +121,39 @@ fn is_bare_or_own(stall: Stall, id: PathId, way: Way) -> Bool {
   sign.from == stall
 }
 
-// This is the only way for a rival to alter the signs.
-pub fn Board.consider(edit self, rival: Stall, proposal: Signs) {
-  // A rival alters a sign only when the calculation says that its own share will rise.
-  claim identical(self, old self) or @shares[rival] > (old @shares)[rival]
+// All that a rival's turn may do. Whatever gives a rival a turn claims this too, since the claim on
+// `consider` says nothing of the board's other methods.
+pub spec fn is_lawful_turn(before: Board, after: Board, rival: Stall) -> Bool {
+  identical(after, before)
+    or (after.shares[rival] > before.shares[rival]
+      and alters_only_its_own(before, after.signs, rival)
+      and keeps_ribbons(before, after)
+      and after.wind == before.wind
+      and after.player == before.player)
+}
 
-  // It never touches another stall's sign, and nobody plays the player's stall for them.
-  claim every id: PathId {
-    if village.sign_on(id, (old @signs)[id]) is some(sign) and sign.from != rival {
-      @signs[id] == (old @signs)[id]
+// The rival isn't the player, and each post that differs has no ribbon. It had no other stall's
+// sign, and doesn't get one.
+spec fn alters_only_its_own(board: Board, signs: Signs, rival: Stall) -> Bool {
+  rival != board.player and every id: PathId {
+    if signs[id] != board.signs[id] {
+      not board.ribbons.has(id)
+        and (village.sign_on(id, board.signs[id])?.from else rival) == rival
+        and (village.sign_on(id, signs[id])?.from else rival) == rival
     }
   }
+}
 
-  claim if rival == @player { @signs == old @signs }
+pub fn Board.consider(edit self, rival: Stall, proposal: Signs) {
+  claim is_lawful_turn(old self, self, rival)
 
-  // A fair proposal that pays is always taken.
+  // A proposal is taken whole if it's fair and it pays, and otherwise not at all.
   spec pays = forecast.shares(proposal, old @wind)[rival] > (old @shares)[rival]
-  claim if old @is_fair(rival, proposal) and pays { @signs == proposal }
+  claim if pays and alters_only_its_own(old self, proposal, rival) {
+    @signs == proposal
+  } else {
+    identical(self, old self)
+  }
 
   if not @is_fair(rival, proposal) { return }
   if forecast.shares(proposal, @wind)[rival] > @shares[rival] { @put_up(proposal) }

@@ -67,6 +67,19 @@ test "a rival can't put up another stall's sign, however well it would pay" {
   expect board == open_circle(11)
 }
 
+test "a rival can't take down another stall's sign, and nobody moves for the player" {
+  var board = Board(signs_of([(0, 1), (1, 4), (1, 2)]), 1, 15)
+  before = board
+  proposal = signs_of([(0, 1), (1, 4)])
+  expect forecast.shares(proposal, 15)[4] > board.shares[4]
+  board.consider(4, proposal)
+  expect board == before
+
+  board = open_circle(4)
+  board.consider(4, closed_circle())
+  expect board == open_circle(4)
+}
+
 test "places go by share" {
   board = Board(signs_of([(0, 1), (1, 4)]), 0, 15)
   expect board.place_of(4) == 1 and board.place_of(1) == 2

@@ -1,5 +1,5 @@
 // How a rival chooses its move. This only proposes, and the board decides.
-import ./board { Board }
+import ./board { Board, is_lawful_turn }
 import ./forecast
 import ./village { PathId, Signs, Stall, Way, path_count }
 
@@ -15,7 +15,7 @@ pub data Post { id: PathId, way: Way, neighbor: Stall }
 
 // Makes the move that raises this rival's share most, if there's one that's worth making.
 pub fn take_turn(edit board: Board, rival: Stall) -> Move? {
-  claim identical(board, old board) or board.shares[rival] > (old board).shares[rival]
+  claim is_lawful_turn(old board, board, rival)
 
   move = try best_move(board, rival)
   board.consider(rival, signs_after(board.signs, move.taken_down, move.put_up))
