@@ -132,12 +132,13 @@ pub spec fn is_lawful_turn(before: Board, after: Board, rival: Stall) -> Bool {
       and after.player == before.player)
 }
 
-// The rival isn't the player, and each post that differs has no ribbon. It had no other stall's
-// sign, and doesn't get one.
-spec fn alters_only_its_own(board: Board, signs: Signs, rival: Stall) -> Bool {
-  rival != board.player and every id: PathId {
+// No post differs if the stall is the player's. Otherwise one that differs has no ribbon, had no
+// other stall's sign, and doesn't get one.
+pub spec fn alters_only_its_own(board: Board, signs: Signs, rival: Stall) -> Bool {
+  every id: PathId {
     if signs[id] != board.signs[id] {
-      not board.ribbons.has(id)
+      rival != board.player
+        and not board.ribbons.has(id)
         and (village.sign_on(id, board.signs[id])?.from else rival) == rival
         and (village.sign_on(id, signs[id])?.from else rival) == rival
     }

@@ -1,5 +1,5 @@
 // How a rival chooses its move. This only proposes, and the board decides.
-import ./board { Board, is_lawful_turn }
+import ./board { Board, alters_only_its_own, is_lawful_turn }
 import ./forecast
 import ./village { PathId, Signs, Stall, Way, path_count }
 
@@ -17,25 +17,60 @@ pub data Post { id: PathId, way: Way, neighbor: Stall }
 pub fn take_turn(edit board: Board, rival: Stall) -> Move? {
   claim is_lawful_turn(old board, board, rival)
 
+  // What's reported is what happened.
+  claim match result {
+    none => identical(board, old board)
+    some(move) => move.rival == rival
+      and move.gain == board.shares[rival] - (old board).shares[rival]
+      and board.signs == signs_after((old board).signs, move.taken_down, move.put_up)
+  }
+
+  // A move gains 50 tickets or more, and leaves the rival a sign.
+  claim if result is some(move) {
+    move.gain >= 50 and not village.exits_from(board.signs, rival).is_empty()
+  }
+
   move = try best_move(board, rival)
   board.consider(rival, signs_after(board.signs, move.taken_down, move.put_up))
   move
 }
 
+// The board would allow this move, which has the right gain and leaves the rival a sign.
+spec fn is_sound(board: Board, rival: Stall, move: Move) -> Bool {
+  opaque
+
+  signs = signs_after(board.signs, move.taken_down, move.put_up)
+  move.rival == rival
+    and alters_only_its_own(board, signs, rival)
+    and not village.exits_from(signs, rival).is_empty()
+    and if forecast.shares(signs, board.wind) returns shares {
+      move.gain == shares[rival] - board.shares[rival]
+    }
+}
+
 fn best_move(board: Board, rival: Stall) -> Move? {
+  claim if result is some(move) { is_sound(board, rival, move) and move.gain >= least_gain }
+
   posts = posts_open_to(board, rival)
   own = or_neither(posts.filter(post => board.signs[post.id] != :bare))
   bare = or_neither(posts.filter(post => board.signs[post.id] == :bare))
 
   var moves = List<Move>()
   for taken_down in own {
+    invariant every move in moves { is_sound(board, rival, move) }
+
     for put_up in bare {
+      invariant every move in moves { is_sound(board, rival, move) }
+
       signs = signs_after(board.signs, taken_down, put_up)
 
       // Becoming a dead end can pay a little, but a village of dead ends could never form circles.
       if village.exits_from(signs, rival).is_empty() { continue }
       shares = forecast.shares(signs, board.wind)
-      moves.push(Move { rival, taken_down, put_up, gain: shares[rival] - board.shares[rival] })
+      move = Move { rival, taken_down, put_up, gain: shares[rival] - board.shares[rival] }
+      prove alters_only_its_own(board, signs, rival)
+      prove is_sound(board, rival, move)
+      moves.push(move)
     }
   }
 
@@ -43,6 +78,8 @@ fn best_move(board: Board, rival: Stall) -> Move? {
 }
 
 fn posts_open_to(board: Board, rival: Stall) -> List<Post> {
+  claim every post in result { board.lets_alter(rival, post.id, post.way) }
+
   var posts = List<Post>()
   for id in 0..path_count {
     for way in Way.all {
@@ -55,6 +92,10 @@ fn posts_open_to(board: Board, rival: Stall) -> List<Post> {
 }
 
 fn or_neither(posts: [Post]) -> List<Post?> {
+  claim every choice in result {
+    if choice is some(post) { posts.has(post) }
+  }
+
   var choices: List<Post?> = [none]
   for post in posts { choices.push(post) }
 

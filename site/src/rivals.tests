@@ -35,6 +35,44 @@ test "a rival reports just what it did and gained" (
   }
 }
 
+// The most that a rival could gain by adding, removing or moving one sign, straight from the rules.
+fn best_gain(board: Board, rival: Stall) -> Int {
+  var own = List<PathId>(), bare = List<(PathId, Way)>()
+  for id, way in board.signs {
+    path = village.path(id)
+    if rival != path.start and rival != path.end { continue }
+    outward = if rival == path.start { Way.onward } else { Way.back }
+    if way == outward { own.push(id) }
+    if way == :bare { bare.push((id, outward)) }
+  }
+
+  var tries = List<Signs>()
+  for (id, way) in bare { tries.push(village.with_way(board.signs, id, way)) }
+  for taken in own {
+    without = village.with_way(board.signs, taken, :bare)
+    if own.size > 1 { tries.push(without) }
+    for (id, way) in bare { tries.push(village.with_way(without, id, way)) }
+  }
+
+  tries.retain(signs => board.ribbons.all((tied, _) => signs[tied] == board.signs[tied]))
+  tries.map(signs => forecast.shares(signs, board.wind)[rival] - board.shares[rival]).max() else 0
+}
+
+test "each rival makes the best move that it has, if that's worth 50 tickets" (
+  signs: Signs,
+  wind: Wind,
+  player: Stall,
+  tied: PathId,
+) {
+  var board = Board(signs, player, wind)
+  board.tie(tied, signs[tied])
+  for rival in 0..12 {
+    best = best_gain(board, rival)
+    gain = take_turn(edit board, rival)?.gain
+    if rival != player and best >= 50 { expect gain == best } else { expect gain is none }
+  }
+}
+
 // Circles aren't certain, since in some villages no single move can close one.
 test "left to themselves, the rivals form circles in most villages" {
   var rng = random.new(1), with_circles = 0
