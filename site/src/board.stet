@@ -58,7 +58,15 @@ pub fn Board.choose(edit self, stall: Stall) {
 
 // 1 is first place, and stalls that tie share a place.
 pub fn Board.place_of(self, stall: Stall) -> Int {
+  claim (result == 1) == every share in @shares { share <= @shares[stall] }
+  claim result == village.stall_count + 1 - @shares.count(share => share <= @shares[stall])
+
   1 + @shares.count(share => share > @shares[stall])
+}
+
+pub proof fn places_go_by_share(board: Board, one: Stall, other: Stall) {
+  claim (board.place_of(one) == board.place_of(other)) == (board.shares[one] == board.shares[other])
+  claim (board.place_of(one) < board.place_of(other)) == (board.shares[one] > board.shares[other])
 }
 
 // What the shares would be if one post pointed this way.
