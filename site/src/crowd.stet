@@ -40,11 +40,36 @@ pub fn Crowd.new() -> Crowd {
   Crowd { tickets, heaps, turn: 0 }
 }
 
+// What a step does to a ticket that's then of this age. It sets off by one of its stall's exits or
+// on the wind, or it lands where it was bound, or it stays as it was.
+spec fn is_due_move(before: Ticket, after: Ticket, age: Batch, exits: Exits) -> Bool {
+  if age == 0 {
+    after.stall == before.stall and (after.is_blown or exits[after.stall].has(after.bound_for))
+  } else if age == flight_steps {
+    after == Ticket { ..before, stall: before.bound_for }
+  } else {
+    after == before
+  }
+}
+
 // One batch sets off, and the one that set off `flight_steps` ago lands.
 pub fn Crowd.step(edit self, exits: Exits, wind: Wind, edit rng: Rng) {
+  claim @turn == (old @turn + 1) % round_steps
+  claim every id: TicketId {
+    is_due_move((old @tickets)[id], @tickets[id], @age_of(id), exits)
+  }
+
   @turn = (@turn + 1) % round_steps
   landing = (@turn + round_steps - flight_steps) % round_steps
   for offset in 0..batch_size {
+    invariant every id: TicketId {
+      if id % batch_size < offset {
+        is_due_move((old @tickets)[id], @tickets[id], @age_of(id), exits)
+      } else {
+        @tickets[id] == (old @tickets)[id]
+      }
+    }
+
     @land(landing * batch_size + offset)
     @send_off(@turn * batch_size + offset, exits, wind, edit rng)
   }
