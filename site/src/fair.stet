@@ -1,7 +1,7 @@
 // The fair as time passes: the tickets wander, the rivals take turns, and now and then a bell ends
 // the raffle. There's no drawing here.
 import random { Rng }
-import ./board { Board }
+import ./board { Board, is_lawful_turn, keeps_ribbons }
 import ./circles { Circle }
 import ./crowd { Crowd, TicketId, batch_size, round_steps }
 import ./rivals { Move }
@@ -62,6 +62,26 @@ fn random_way(edit rng: Rng) -> Way {
 }
 
 pub fn Fair.step(edit self) {
+  // What the player has set stays as it is.
+  claim keeps_ribbons(old @board, @board)
+  claim @board.wind == (old @board).wind and @board.player == (old @board).player
+  claim @gust == old @gust and @are_rivals_resting == old @are_rivals_resting
+
+  // Apart from the warden's round, five seconds after a bell, only one rival's turn alters signs.
+  claim if @steps < raffle_steps or @steps % raffle_steps != warden_delay {
+    is_lawful_turn(old @board, @board, old @next_rival)
+  }
+
+  claim if @are_rivals_resting { identical(@board, old @board) }
+
+  // A ticket that sets off follows a sign out of its stall, unless it's blown. In a gust it is.
+  claim every id, ticket in @crowd.tickets {
+    if @crowd.age_of(id) == 0 and not ticket.is_blown {
+      @gust != ticket.stall
+        and village.exits_from((old @board).signs, ticket.stall).has(ticket.bound_for)
+    }
+  }
+
   @steps += 1
   @crowd.step(@open_exits(), @board.wind, edit @rng)
   if @steps % raffle_steps == 0 { @ring_bell() }

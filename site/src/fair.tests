@@ -40,6 +40,41 @@ test "over three raffles, signs change only by the warden or to raise the mover'
   expect moves > 20 and repaints == 2
 }
 
+test "every stall gets a turn within twelve" {
+  var fair = Fair(1), rivals_seen = Set<Stall>()
+  for _ in 0..stall_count {
+    rivals_seen.add(fair.next_rival)
+    fair.give_rival_a_turn()
+  }
+
+  expect rivals_seen.size == 12
+}
+
+// Three posts in four are repainted, and eight in nine of those get a sign. So of 1,200 bare posts
+// 800 should get one, and this allows four times the usual error.
+test "the warden repaints most of the posts" {
+  var fair = Fair(1), with_signs = 0
+  for _ in 0..50 {
+    fair.board = Board([Way.bare; path_count], 0, 15)
+    fair.send_warden()
+    with_signs += fair.board.signs.count(way => way != :bare)
+  }
+
+  expect (with_signs - 800).abs() < 65
+}
+
+test "after the rivals and the warden have been round, untying puts back the first signs" {
+  var fair = Fair(1)
+  opening = fair.board.signs
+  for id in 0..5 { fair.board.tie(id, :bare) }
+  run_for(edit fair, raffle_steps + warden_delay)
+  expect fair.news[0].event == :repainted
+  expect fair.board.signs[..5].all(way => way == :bare)
+
+  for id in 0..5 { fair.board.untie(id) }
+  expect fair.board.signs[..5] == opening[..5]
+}
+
 test "while the rivals rest, the signs stay as they are" {
   var fair = Fair(1)
   fair.are_rivals_resting = true
