@@ -30,6 +30,8 @@ pub type Crowd {
 
 // The tickets are dealt out evenly.
 pub fn Crowd.new() -> Crowd {
+  claim result.turn == 0
+
   var tickets = List<Ticket>(), heaps: Amounts = List.filled(stall_count, 0)
   for id in 0..ticket_count {
     stall = id % stall_count

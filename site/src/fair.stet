@@ -39,16 +39,24 @@ pub type Fair {
   next_turn_at: Int = pause_after_move,
   rng: Rng,
 }
+  // The tickets keep time with the fair, so the bell always finds them at the same point.
+  claim @steps >= 0 and @crowd.turn == @steps % round_steps
 
 // The player starts with the stall that has most to gain, and tickets are already in the air.
 pub fn Fair.new(seed: Int) -> Fair {
+  claim every share in result.board.shares { share >= result.board.shares[result.board.player] }
+
   var rng = random.new(seed), signs: Signs = [Way.bare; path_count]
   for edit way in signs { way = random_way(edit rng) }
 
   var board = Board(signs, 0, 15), crowd = Crowd()
   board.choose(board.shares.find(board.shares.min() else 0) else 0)
   exits = village.exits(signs)
-  for _ in 0..round_steps { crowd.step(exits, board.wind, edit rng) }
+  for done in 0..round_steps {
+    invariant crowd.turn == done % round_steps
+
+    crowd.step(exits, board.wind, edit rng)
+  }
 
   Fair { board, crowd, prizes: List.filled(stall_count, 0), rng }
 }
@@ -82,8 +90,18 @@ pub fn Fair.step(edit self) {
     }
   }
 
-  @steps += 1
+  // At the bell, the stall that has the golden ticket gets one more win. The ticket has landed.
+  claim @steps == old @steps + 1
+  claim if @steps % raffle_steps == 0 {
+    winner = @crowd.tickets[golden_ticket].stall
+    @prizes == (old @prizes).with_item_at(winner, (old @prizes)[winner] + 1)
+      and @crowd.age_of(golden_ticket) >= crowd.flight_steps
+  } else {
+    @prizes == old @prizes
+  }
+
   @crowd.step(@open_exits(), @board.wind, edit @rng)
+  @steps += 1
   if @steps % raffle_steps == 0 { @ring_bell() }
   if @are_rivals_resting { return }
 

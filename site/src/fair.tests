@@ -19,6 +19,24 @@ test "at the bell, the prize goes to the stall where the golden ticket is restin
   expect fair.news.any(news => news.event == :won(ticket.bound_for))
 }
 
+// With more bells than stalls, some stall has to win twice.
+test "over thirteen raffles, each win is added to those before, and celebrated for five seconds" {
+  set_time_limit(120s)
+  var fair = Fair(1), wins = List.filled(12, 0)
+  run_for(edit fair, 300)
+  for _ in 0..13 {
+    expect fair.winner() is none
+    run_for(edit fair, raffle_steps - 300)
+    holder = fair.crowd.tickets[golden_ticket].bound_for
+    wins[holder] += 1
+    expect fair.prizes == wins and fair.winner() == holder
+
+    run_for(edit fair, 299)
+    expect fair.winner() == holder
+    fair.step()
+  }
+}
+
 test "over three raffles, signs change only by the warden or to raise the mover's share" {
   set_time_limit(120s)
   var fair = Fair(each(1, 2)), moves = 0, repaints = 0
