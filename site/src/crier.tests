@@ -44,3 +44,29 @@ test "the wheel counts down to the bell, and the golden ticket's stall gets fire
   expect brightness(color_on_green(tab, 48.0, 40.0)) < 170
   expect light_over_pickles(tab) > sky + 30
 }
+
+fn wins_of_player(tab: BrowserTab) -> List<Text> {
+  tab.texts(css(".ledger tr:has(.mine) td:nth-child(4)"))
+}
+
+// In this fair, Cider Press has the golden ticket at both of the first two bells.
+test "a stall wins twice, the second time as the player's" with test_tabs {
+  set_time_limit(6m)
+  tab = open_fair(number: 6)
+  tab.click("Hurry")
+  wait(13750ms)
+  expect tab.texts(css(".bell b")) == ["Cider Press wins the raffle"]
+  expect tab.texts(css(".news li")).has("The bell! Cider Press holds the golden ticket.")
+  expect wins_of_player(tab) == [""]
+
+  wait(1s)
+  expect tab.texts(css(".news li"))[0] == "The warden repaints the signs for a new raffle."
+
+  wait(11500ms)
+  tab.click("Play as Cider Press")
+  expect tab.texts(role(:timer)) == ["0:02"] and wins_of_player(tab) == ["1"]
+
+  wait(500ms)
+  expect tab.texts(css(".bell b")) == ["You win the raffle!"]
+  expect wins_of_player(tab) == ["2"]
+}

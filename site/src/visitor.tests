@@ -4,12 +4,12 @@ import ./layout { Layout }
 import ./village { Stall }
 
 // Drawing is slow without a real GPU, so it's off except when a test looks.
-pub fn open_fair(width: Int = 1100, height: Int = 700) -> BrowserTab {
+pub fn open_fair(width: Int = 1100, height: Int = 700, number: Int = 7) -> BrowserTab {
   tab = open_blank_tab()
   tab.add_gpu()
   tab.resize(width, height)
   tab.set_frame_rate(4)
-  tab.visit("/#7")
+  tab.visit("/#{number}")
   tab.set_gpu_drawing(false)
   wait(250ms)
   tab
