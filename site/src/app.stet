@@ -18,6 +18,8 @@ view Page() {
         on.pointerup={game.let_go()}
         on.pointercancel={game.let_go()}
         on.pointerleave={game.let_go()}
+        // A mouse's menu hides the release from the page. A finger sends this just by holding on.
+        on.contextmenu={if not event.touch { game.let_go() }}
       ></canvas>
       if game.has_gpu == true {
         <Overlay/>

@@ -1,5 +1,5 @@
 import test_tabs { BrowserTab, css, wait }
-import ./visitor { open_fair, press_on_green }
+import ./visitor { hover_on_green, open_fair, press_on_green, touch_green }
 
 fn column(tab: BrowserTab, number: Int) -> List<Text> {
   tab.texts(css(".ledger tbody td:nth-child({number})"))
@@ -57,6 +57,39 @@ test "a gust at one stall starves the next, which recovers when it's let go" wit
   tab.pointer_up()
   wait(8s)
   expect figures(tab, 2)[0] > 25_000
+}
+
+// A browser sends several of these events together, so each is also sent by itself.
+type Ending = dragged_off | touch_interrupted | only_cancel | only_leave | context_menu
+
+test "a gust ends however the hold does, and a pointer that hovers raises none" with test_tabs {
+  set_time_limit(6m)
+  tab = open_fair()
+  tab.click("Rivals rest")
+  tab.click("Hurry")
+  for ending in Ending.all {
+    if ending == :touch_interrupted {
+      touch_green(tab, 0.0, 14.0)
+    } else {
+      press_on_green(tab, 0.0, 14.0)
+    }
+
+    wait(3s)
+    expect figures(tab, 2)[0] < 15_000
+
+    match ending {
+      :dragged_off => hover_on_green(tab, 90.0, 14.0)
+      :touch_interrupted => tab.cancel_touch()
+      :only_cancel => tab.fire_event(css("canvas"), "pointercancel")
+      :only_leave => tab.fire_event(css("canvas"), "pointerleave")
+      :context_menu => tab.fire_event(css("canvas"), "contextmenu")
+    }
+
+    if ending != :dragged_off { hover_on_green(tab, 1.0, 14.0) }
+    wait(5s)
+    expect figures(tab, 2)[0] > 22_000
+    if ending != :touch_interrupted { tab.pointer_up() }
+  }
 }
 
 test "the panel says where the player's share comes from, and how the fair works" with test_tabs {

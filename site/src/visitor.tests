@@ -34,9 +34,18 @@ pub fn color_on_green(tab: BrowserTab, x: F64, y: F64) -> TestColor {
 }
 
 pub fn press_on_green(tab: BrowserTab, x: F64, y: F64) {
+  hover_on_green(tab, x, y)
+  tab.pointer_down()
+}
+
+pub fn touch_green(tab: BrowserTab, x: F64, y: F64) {
+  (across, down) = pixel_for(tab, x, y)
+  tab.finger_down(css(".green"), across, down)
+}
+
+pub fn hover_on_green(tab: BrowserTab, x: F64, y: F64) {
   (across, down) = pixel_for(tab, x, y)
   tab.point_at(css(".green"), across, down)
-  tab.pointer_down()
 }
 
 pub fn is_red(color: TestColor) -> Bool { color.r > 130 and color.r > color.g * 3 / 2 }
