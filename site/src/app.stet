@@ -1,10 +1,18 @@
 // The page.
 import browser
 import widgets/toasts
+import ./board { Board }
 import ./crier { Bell, Gains }
+import ./fair { Fair }
 import ./game
 import ./overlay { Overlay }
 import ./panel { Panel }
+
+// No handler or task goes around the fair's rules. Only a step of the fair plays for a rival or the
+// warden, and the board is never swapped for a new one.
+claim never uses Board.consider except [Fair.step]
+claim never uses Board.repaint except [Fair.step]
+claim never uses Board.new except [Fair.new]
 
 view Page() {
   <main class="dark">

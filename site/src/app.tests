@@ -3,7 +3,7 @@ import ./layout { Layout }
 import ./village { Stall }
 import ./visitor {
   brightness, color_by_post, color_on_green, is_blue, is_gold, is_magenta, is_red, is_white, look,
-  open_fair, point_sign, press_on_green, shows_sign,
+  open_fair, point_sign, press_on_green, shows_sign, sign_between,
 }
 
 test "each stall has a heap of its own color" with test_tabs {
@@ -79,6 +79,36 @@ test "the player turns a sign, gets what its menu promised, and can untie it" wi
   tab.click("Signpost between Puppets and Tombola")
   tab.click("Untie the ribbon")
   expect tab.is_visible("Due 1,438 tickets in the long run")
+}
+
+test "ribbons last through every other control, the rivals and the warden" with test_tabs {
+  set_time_limit(6m)
+  tab = open_fair()
+  point_sign(tab, "Puppets and Tombola", "Puppets → Tombola")
+  point_sign(tab, "Tombola and Pickles", "Pickles → Tombola")
+
+  tab.type("Wind", "30")
+  tab.click("Play as Ices")
+  tab.click("Hint")
+  tab.press("escape")
+  press_on_green(tab, 0.0, 14.0)
+  tab.pointer_up()
+  for control in ["Rivals rest", "Rivals rest", "Pause", "Stroll", "Hurry"] { tab.click(control) }
+  wait(14500ms)
+  tab.click("Pause")
+  expect tab.is_visible("The warden repaints the signs for a new raffle.")
+  expect tab.is_visible("The wind takes 30%") and tab.texts(css(".yours h2")) == ["Ices"]
+  expect tab.attribute(css(".ribbons"), "aria-label") == "3 ribbons left"
+  expect sign_between(tab, "Puppets and Tombola") == "Puppets → Tombola"
+
+  // Untying one leaves the other.
+  tab.click("Signpost between Puppets and Tombola")
+  tab.click("Untie the ribbon")
+  expect sign_between(tab, "Puppets and Tombola") == "Tombola → Puppets"
+  expect sign_between(tab, "Tombola and Pickles") == "Pickles → Tombola"
+
+  tab.click("Untie all")
+  expect sign_between(tab, "Tombola and Pickles") == "No sign"
 }
 
 test "a sixth sign is refused until the ribbons are untied" with test_tabs {

@@ -81,3 +81,11 @@ pub fn point_sign(tab: BrowserTab, between: Str, choice: Str) {
   tab.click("Signpost between {between}")
   tab.click(css("[role=menuitemradio]", showing: choice))
 }
+
+// What a post's menu says that it has now.
+pub fn sign_between(tab: BrowserTab, between: Str) -> Text {
+  tab.click("Signpost between {between}")
+  checked = tab.texts(css(".post-menu [aria-checked=true] span")).join("")
+  tab.press("escape")
+  checked
+}
