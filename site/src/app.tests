@@ -226,6 +226,17 @@ test "the fair goes on as it was after the browser takes its GPU away" with test
   expect tab.attribute(css(".ribbons"), "aria-label") == "4 ribbons left"
 }
 
+// Changing only the end of an address doesn't load a page again.
+test "a number that's typed into the address of an open fair opens that fair" with test_tabs {
+  set_time_limit(6m)
+  tab = open_fair(number: 6)
+  expect tab.texts(css(".yours h2")) == ["Tombola"]
+
+  tab.visit("/#7")
+  wait(250ms)
+  expect tab.texts(css(".yours h2, .due")) == ["Cider Press", "Due 1,438 tickets in the long run"]
+}
+
 test "without WebGPU, the page says so" with test_tabs {
   tab = open_blank_tab()
   tab.visit("/")

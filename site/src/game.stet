@@ -14,7 +14,7 @@ import ./village { Amounts, PathId, Stall, Way, Wind }
 // A hidden tab gets no frames, and the fair waits for it to come back.
 const longest_frame_seconds = 0.25
 
-var today = Fair(seed())
+var today = Fair(fair_number() else Random.below(1_000_000))
 pub var plan = Layout(1.3)
 pub var has_gpu: Bool? = none
 var touch: Touch? = none
@@ -52,9 +52,17 @@ fn shares_if_tried() -> Amounts? {
 }
 
 // An address that ends in a number, such as "#7", always opens the same fair.
-fn seed() -> Int {
+fn fair_number() -> Int? {
   (_, after) = Window.address().cut('#')
-  after?.to_int() else Random.below(1_000_000)
+  after?.to_int()
+}
+
+// A browser doesn't load the page again when only that number changes.
+task follow_address {
+  loop {
+    await Window.wait_for(["hashchange"])
+    if fair_number() is not none { Nav.reload() }
+  }
 }
 
 pub fn show_on(canvas: HTMLCanvasElement) { @screen = canvas }
