@@ -3,6 +3,8 @@
 import ./forecast
 import ./village { Amounts, PathId, Signs, Stall, Way, Wind, path_count }
 
+must not panic
+
 pub const ribbon_count = 5
 
 // Each of the player's signs has a ribbon on it. `ribbons` remembers which way the post pointed

@@ -7,6 +7,9 @@ import ./crowd { Crowd, TicketId, batch_size, round_steps }
 import ./rivals { Move }
 import ./village { Amounts, Exits, Signs, Stall, Way, path_count, stall_count }
 
+// A panic would stop the fair. This leaves guards only on counts, such as that of the steps.
+must only panic explicitly
+
 pub const steps_per_second = 60
 pub const raffle_steps = 16 * round_steps
 
@@ -24,7 +27,7 @@ pub const golden_ticket: TicketId = 100 * batch_size
 const most_news = 6
 
 pub type Event = moved(Move) | circle_closed(Circle) | won(Stall) | repainted
-pub data News { key id: Int, step: Int, event: Event }
+pub data News { key id: Int, step: Size, event: Event }
 
 // `gust` is a stall whose tickets are all being blown away. `news` has the latest first.
 pub type Fair {
@@ -34,13 +37,14 @@ pub type Fair {
   pub readonly crowd: Crowd,
   pub readonly prizes: Amounts,
   pub readonly news: List<News> = [],
-  pub readonly steps: Int = 0,
+  pub readonly steps: Size = 0,
+  news_count: Int = 0,
   next_rival: Stall = 0,
   next_turn_at: Int = pause_after_move,
   rng: Rng,
 }
   // The tickets keep time with the fair, so the bell always finds them at the same point.
-  claim @steps >= 0 and @crowd.turn == @steps % round_steps
+  claim @crowd.turn == @steps % round_steps
 
 // The player starts with the stall that has most to gain, and tickets are already in the air.
 pub fn Fair.new(seed: Int) -> Fair {
@@ -164,7 +168,7 @@ fn Fair.give_rival_a_turn(edit self) {
 }
 
 fn Fair.announce(edit self, event: Event) {
-  id = 1 + (@news.first()?.id else 0)
-  @news.insert(0, News { id, step: @steps, event })
+  @news_count += 1
+  @news.insert(0, News { id: @news_count, step: @steps, event })
   @news.truncate(most_news)
 }
