@@ -16,6 +16,7 @@ pub data Post { id: PathId, way: Way, neighbor: Stall }
 // Makes the move that raises this rival's share most, if there's one that's worth making.
 pub fn take_turn(edit board: Board, rival: Stall) -> Move? {
   claim is_lawful_turn(old board, board, rival)
+  claim is_one_sign_apart((old board).signs, board.signs)
 
   // What's reported is what happened.
   claim match result {
@@ -35,6 +36,19 @@ pub fn take_turn(edit board: Board, rival: Stall) -> Move? {
   move
 }
 
+// At most one sign has come down, and at most one has gone up.
+spec fn is_one_sign_apart(was: Signs, now: Signs) -> Bool {
+  opaque
+
+  every one: PathId {
+    every other in 0..one {
+      if now[one] != was[one] and now[other] != was[other] {
+        (now[one] == :bare) != (now[other] == :bare)
+      }
+    }
+  }
+}
+
 // The board would allow this move, which has the right gain and leaves the rival a sign.
 spec fn is_sound(board: Board, rival: Stall, move: Move) -> Bool {
   opaque
@@ -42,6 +56,7 @@ spec fn is_sound(board: Board, rival: Stall, move: Move) -> Bool {
   signs = signs_after(board.signs, move.taken_down, move.put_up)
   move.rival == rival
     and alters_only_its_own(board, signs, rival)
+    and is_one_sign_apart(board.signs, signs)
     and not village.exits_from(signs, rival).is_empty()
     and if forecast.shares(signs, board.wind) returns shares {
       move.gain == shares[rival] - board.shares[rival]
@@ -69,6 +84,7 @@ fn best_move(board: Board, rival: Stall) -> Move? {
       shares = forecast.shares(signs, board.wind)
       move = Move { rival, taken_down, put_up, gain: shares[rival] - board.shares[rival] }
       prove alters_only_its_own(board, signs, rival)
+      prove is_one_sign_apart(board.signs, signs)
       prove is_sound(board, rival, move)
       moves.push(move)
     }
@@ -78,7 +94,9 @@ fn best_move(board: Board, rival: Stall) -> Move? {
 }
 
 fn posts_open_to(board: Board, rival: Stall) -> List<Post> {
-  claim every post in result { board.lets_alter(rival, post.id, post.way) }
+  claim every post in result {
+    post.way != :bare and board.lets_alter(rival, post.id, post.way)
+  }
 
   var posts = List<Post>()
   for id in 0..path_count {
