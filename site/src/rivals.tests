@@ -30,6 +30,10 @@ test "a rival reports just what it did and gained" (
   if take_turn(edit board, rival) is some(move) {
     expect board.shares[rival] - before.shares[rival] == move.gain >= 50
     expect board.signs == signs_after(signs, move.taken_down, move.put_up)
+
+    (was, now) = (village.exits_from(signs, rival), village.exits_from(board.signs, rival))
+    expect move.taken_down?.neighbor == was.first_where(stall => not now.has(stall))
+    expect move.put_up?.neighbor == now.first_where(stall => not was.has(stall))
   } else {
     expect board == before
   }
