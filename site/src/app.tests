@@ -145,6 +145,17 @@ test "a hint opens the best post, and dashed rings show what it would do" with t
   expect samples.any(color => is_gold(color) and color.g > 200)
 }
 
+test "a hint can be asked for and taken with the Enter key" with test_tabs {
+  set_time_limit(6m)
+  tab = open_fair()
+  tab.click("Play as Ices")
+  tab.press_in("Hint", "enter")
+  expect tab.texts(css(".tried span")) == ["Tombola → Coconut Shy"]
+
+  tab.press("enter")
+  expect tab.is_visible("Due 18,188 tickets in the long run")
+}
+
 test "the player can take over another stall" with test_tabs {
   set_time_limit(6m)
   tab = open_fair()
