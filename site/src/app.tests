@@ -1,10 +1,13 @@
 import test_tabs { BrowserTab, css, open_blank_tab, wait }
+import ./advice { Choice }
 import ./layout { Layout }
-import ./village { Stall }
+import ./stalls
+import ./village { Stall, Way }
 import ./visitor {
   brightness, color_by_post, color_on_green, is_blue, is_gold, is_magenta, is_red, is_white, look,
   open_fair, point_sign, press_on_green, shows_sign, sign_between,
 }
+import ./words
 
 test "each stall has a heap of its own color" with test_tabs {
   set_time_limit(6m)
@@ -154,6 +157,42 @@ test "a hint can be asked for and taken with the Enter key" with test_tabs {
 
   tab.press("enter")
   expect tab.is_visible("Due 18,188 tickets in the long run")
+}
+
+type Device = mouse | finger | keyboard
+
+// In this fair, each of a menu's three choices is the hint for some stall.
+test "whichever choice is best, and however it's asked for, that's the one that a hint marks"
+    with test_tabs {
+  set_time_limit(6m)
+  tab = open_fair(number: 6)
+  tab.click("Pause")
+  opening = Fair(6).board
+  for way in Way.all {
+    (stall, choice) = stall_whose_hint_is(way, opening)
+    tab.click("Play as {stalls.name(stall)}")
+    for device in Device.all {
+      match device {
+        :mouse => tab.click("Hint")
+        :finger => tab.tap("Hint")
+        :keyboard => tab.press_in("Hint", "enter")
+      }
+
+      expect tab.texts(css(".tried span")) == [words.way(choice.id, way)]
+      expect tab.texts(css(".tried b")) == [words.signed(choice.gain)]
+      if device == :keyboard { expect tab.is_focused(css(".tried")) }
+      tab.press("escape")
+    }
+  }
+}
+
+fn stall_whose_hint_is(way: Way, take board: Board) -> (Stall, Choice) {
+  for stall in 0..village.stall_count {
+    board.choose(stall)
+    if advice.hint(board) is some(choice) and choice.way == way { return (stall, choice) }
+  }
+
+  panic("no stall has that hint")
 }
 
 test "the player can take over another stall" with test_tabs {
