@@ -182,6 +182,7 @@ test "whichever choice is best, and however it's asked for, that's the one that 
       expect tab.texts(css(".tried b")) == [words.signed(choice.gain)]
       if device == :keyboard { expect tab.is_focused(css(".tried")) }
       tab.press("escape")
+      if device == :keyboard { expect tab.is_focused("Hint") }
     }
   }
 }

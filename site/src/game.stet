@@ -44,6 +44,10 @@ pub var pace = Pace.stroll
 // The post whose menu is open, and the way that the player is thinking of pointing it.
 pub var open_post: PathId? = none
 pub var tried_way: Way? = none
+
+// If a hint opened that menu, this choice takes the focus. Whichever has the focus is tried.
+pub var hinted_way: Way? = none
+
 live preview = shares_if_tried()
 
 fn shares_if_tried() -> Amounts? {
@@ -90,7 +94,7 @@ pub fn set_wind(wind: Wind) { @today.board.set_wind(wind) }
 
 pub fn rest_rivals(should_rest: Bool) { @today.are_rivals_resting = should_rest }
 
-pub fn open(id: PathId) { (@open_post, @tried_way) = (id, none) }
+pub fn open(id: PathId) { (@open_post, @tried_way, @hinted_way) = (id, none, none) }
 
 pub fn close_post() { @open_post = none }
 
@@ -106,7 +110,7 @@ pub fn untie_all() {
 
 pub fn give_hint() {
   match advice.hint(@board) {
-    some(choice) => (@open_post, @tried_way) = (choice.id, choice.way)
+    some(choice) => (@open_post, @tried_way, @hinted_way) = (choice.id, choice.way, choice.way)
     none => toasts.show("No single change would help. Try untying a ribbon.")
   }
 }

@@ -84,6 +84,7 @@ view ChoiceItem(choice: Choice) {
   <menus.RadioItem
     checked={@is_current}
     class.tried={game.tried_way == choice.way}
+    autofocus={game.hinted_way == choice.way}
     disabled={not game.board.can_tie(choice.id)}
     on.click={game.tie(choice.id, choice.way)}
     on.focus={game.try_out(choice.way)}
