@@ -70,3 +70,13 @@ test "a stall wins twice, the second time as the player's" with test_tabs {
   expect tab.texts(css(".bell b")) == ["You win the raffle!"]
   expect wins_of_player(tab) == ["2"]
 }
+
+test "taking over the winning stall after the bell doesn't make its win the player's"
+    with test_tabs {
+  set_time_limit(6m)
+  tab = open_fair(number: 6)
+  tab.click("Hurry")
+  wait(13750ms)
+  tab.click("Play as Cider Press")
+  expect tab.texts(css(".bell b")) == ["Cider Press wins the raffle"]
+}
