@@ -11,7 +11,7 @@ pub view Bell() {
     <Icon name={icons.bell}/>
     if game.winner is some(winner) {
       <b>
-        if winner == game.board.player {
+        if game.has_player_won {
           "You win the raffle!"
         } else {
           "{stalls.name(winner)} wins the raffle"

@@ -135,6 +135,13 @@ pub fn Fair.winner(self) -> Stall? {
   none
 }
 
+pub fn Fair.has_player_won(self) -> Bool { @winner() == @board.player }
+
+// Who won is settled at the bell, whatever is done to the board afterward.
+pub proof fn a_win_is_settled(fair: Fair, later: Board) {
+  claim Fair { ..fair, board: later }.has_player_won() == fair.has_player_won()
+}
+
 fn Fair.ring_bell(edit self) {
   winner = @golden_stall()
   @prizes[winner] += 1

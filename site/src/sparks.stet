@@ -39,7 +39,7 @@ pub fn fireworks(fair: Fair, stage: Stage) -> List<Spark> {
   for news in fair.news {
     :won(winner) = news.event else continue
     seconds = F32(fair.steps - news.step) / steps_per_second
-    bursts = if winner == fair.board.player { 18 } else { 7 }
+    bursts = if fair.has_player_won() { 18 } else { 7 }
     for k in 0..bursts {
       age = seconds - 3 * F32(k) / F32(bursts)
       if 0 <= age < burst_seconds { add_burst(edit sparks, winner, k, age, stage) }
