@@ -69,6 +69,9 @@ test "a stall wins twice, the second time as the player's" with test_tabs {
   wait(500ms)
   expect tab.texts(css(".bell b")) == ["You win the raffle!"]
   expect wins_of_player(tab) == ["2"]
+
+  tab.click("Play as Ices")
+  expect tab.texts(css(".bell b")) == ["You win the raffle!"]
 }
 
 test "taking over the winning stall after the bell doesn't make its win the player's"

@@ -30,12 +30,14 @@ pub type Event = moved(Move) | circle_closed(Circle) | won(Stall) | repainted
 pub data News { key id: Int, step: Size, event: Event }
 
 // `gust` is a stall whose tickets are all being blown away. `news` has the latest first.
+// `has_player_won` is about the latest bell, and the stall that the player had when it rang.
 pub type Fair {
   pub board: Board,
   pub gust: Stall? = none,
   pub are_rivals_resting: Bool = false,
   pub readonly crowd: Crowd,
   pub readonly prizes: Amounts,
+  pub readonly has_player_won: Bool = false,
   pub readonly news: List<News> = [],
   pub readonly steps: Size = 0,
   news_count: Int = 0,
@@ -100,8 +102,9 @@ pub fn Fair.step(edit self) {
     winner = @crowd.tickets[golden_ticket].stall
     @prizes == (old @prizes).with_item_at(winner, (old @prizes)[winner] + 1)
       and @crowd.age_of(golden_ticket) >= crowd.flight_steps
+      and @has_player_won == (winner == @board.player)
   } else {
-    @prizes == old @prizes
+    @prizes == old @prizes and @has_player_won == old @has_player_won
   }
 
   @crowd.step(@open_exits(), @board.wind, edit @rng)
@@ -135,16 +138,10 @@ pub fn Fair.winner(self) -> Stall? {
   none
 }
 
-pub fn Fair.has_player_won(self) -> Bool { @winner() == @board.player }
-
-// Who won is settled at the bell, whatever is done to the board afterward.
-pub proof fn a_win_is_settled(fair: Fair, later: Board) {
-  claim Fair { ..fair, board: later }.has_player_won() == fair.has_player_won()
-}
-
 fn Fair.ring_bell(edit self) {
   winner = @golden_stall()
   @prizes[winner] += 1
+  @has_player_won = winner == @board.player
   @announce(:won(winner))
 }
 

@@ -26,7 +26,7 @@ pub live news = @today.news
 pub live seconds_to_bell = @today.seconds_to_bell()
 pub live golden_stall = @today.golden_stall()
 pub live winner = @today.winner()
-pub live has_player_won = @today.has_player_won()
+pub live has_player_won = @today.has_player_won
 pub live prizes = @today.prizes
 pub live are_rivals_resting = @today.are_rivals_resting
 

@@ -33,13 +33,13 @@ pub fn fireflies(stage: Stage) -> List<Spark> {
   })
 }
 
-// A winner gets a display in its own color, which is grander if it's the player's stall.
+// A winner gets a display in its own color, which is grander if the player has won.
 pub fn fireworks(fair: Fair, stage: Stage) -> List<Spark> {
   var sparks = List<Spark>()
   for news in fair.news {
     :won(winner) = news.event else continue
     seconds = F32(fair.steps - news.step) / steps_per_second
-    bursts = if fair.has_player_won() { 18 } else { 7 }
+    bursts = if fair.has_player_won { 18 } else { 7 }
     for k in 0..bursts {
       age = seconds - 3 * F32(k) / F32(bursts)
       if 0 <= age < burst_seconds { add_burst(edit sparks, winner, k, age, stage) }
