@@ -92,6 +92,29 @@ test "a gust ends however the hold does, and a pointer that hovers raises none" 
   }
 }
 
+test "a gust goes on while its finger is down, though another taps the grass" with test_tabs {
+  set_time_limit(6m)
+  tab = open_fair()
+  tab.click("Rivals rest")
+  tab.click("Hurry")
+  touch_green(tab, 0.0, 14.0)
+  tab.finger_down(css(".green"), 20.0, 20.0, finger: 2)
+  tab.finger_up(finger: 2)
+  wait(3s)
+  expect figures(tab, 2)[0] < 15_000
+}
+
+test "a mouse that hovers raises no gust, though a finger is on the grass" with test_tabs {
+  set_time_limit(6m)
+  tab = open_fair()
+  tab.click("Rivals rest")
+  tab.click("Hurry")
+  tab.finger_down(css(".green"), 20.0, 20.0)
+  hover_on_green(tab, 0.0, 14.0)
+  wait(3s)
+  expect figures(tab, 2)[0] > 22_000
+}
+
 test "the panel says where the player's share comes from, and how the fair works" with test_tabs {
   set_time_limit(6m)
   tab = open_fair()
