@@ -21,13 +21,13 @@ view Page() {
         role="img"
         aria-label="Twelve stalls on a village green, with streams of raffle tickets between them."
         on.mount={game.show_on(element)}
-        on.pointerdown={if event.button == 0 { game.point(event, true) }}
+        on.pointerdown={if event.button == 0 { game.press(event) }}
         on.pointermove={game.move_pointer(event)}
-        on.pointerup={game.let_go()}
-        on.pointercancel={game.let_go()}
-        on.pointerleave={game.let_go()}
+        on.pointerup={game.let_go(event)}
+        on.pointercancel={game.let_go(event)}
+        on.pointerleave={game.let_go(event)}
         // A mouse's menu hides the release from the page. A finger sends this just by holding on.
-        on.contextmenu={if not event.touch { game.let_go() }}
+        on.contextmenu={if not event.touch { game.let_go(event) }}
       ></canvas>
       if game.has_gpu == true {
         <Overlay/>

@@ -2,11 +2,12 @@
 import browser
 import gpu
 import graphics
-import shading { vec2 }
+import shading { Vec2, vec2 }
 import widgets/toasts
 import ./advice
 import ./breeze { Touch }
 import ./fair { Fair, steps_per_second }
+import ./hands { Hand, Hands }
 import ./layout { Layout }
 import ./scene { Scene }
 import ./village { Amounts, PathId, Stall, Way, Wind }
@@ -17,6 +18,7 @@ const longest_frame_seconds = 0.25
 var today = Fair(fair_number() else Random.below(1_000_000))
 pub var plan = Layout(1.3)
 pub var has_gpu: Bool? = none
+var holds = Hands()
 var touch: Touch? = none
 var screen: HTMLCanvasElement? = none
 
@@ -73,18 +75,34 @@ task follow_address {
 pub fn show_on(canvas: HTMLCanvasElement) { @screen = canvas }
 
 // Pressing on a heap raises a gust there, for as long as it's held.
-pub fn point(event: PointerEvent, is_pressed: Bool) {
-  uv = vec2(F32(event.x / max(event.width, 1.0)), F32(event.y / max(event.height, 1.0)))
-  at = @plan.from_picture(uv)
-  @touch = Touch { at, is_pressed }
-  @today.gust = if is_pressed { @plan.stall_at(at, @today.crowd.heaps) } else { none }
+pub fn press(event: PointerEvent) {
+  @holds.press(hand_of(event), heap_under(event))
+  move_pointer(event)
 }
 
-pub fn move_pointer(event: PointerEvent) { point(event, @touch?.is_pressed == true) }
+pub fn move_pointer(event: PointerEvent) {
+  @holds.move(hand_of(event), heap_under(event))
+  @touch = Touch { at: place_under(event), is_pressed: @holds.is_down(hand_of(event)) }
+  @today.gust = @holds.gust()
+}
 
-pub fn let_go() {
+pub fn let_go(event: PointerEvent) {
+  @holds.release(hand_of(event))
   @touch = none
-  @today.gust = none
+  @today.gust = @holds.gust()
+}
+
+fn hand_of(event: PointerEvent) -> Hand {
+  if event.touch or event.pen { :contact(event.id) } else { :mouse }
+}
+
+fn place_under(event: PointerEvent) -> Vec2 {
+  uv = vec2(F32(event.x / max(event.width, 1.0)), F32(event.y / max(event.height, 1.0)))
+  @plan.from_picture(uv)
+}
+
+fn heap_under(event: PointerEvent) -> Stall? {
+  @plan.stall_at(place_under(event), @today.crowd.heaps)
 }
 
 pub fn choose(stall: Stall) { @today.board.choose(stall) }

@@ -1,0 +1,30 @@
+const all_hands: List<Hand> = [:mouse, :contact(2), :contact(3)]
+
+type HandNumber = Int where 0 <= it < 3
+type Motion = press(Stall?) | move(Stall?) | release
+
+test "there's a gust just while some hand holds a heap, and it's at a heap that's held" (
+  motions: List<(HandNumber, Motion)>,
+) {
+  var hands = Hands(), is_down = [false; 3], over = List<Stall?>.filled(3, none)
+  for (number, motion) in motions {
+    hand = all_hands[number]
+    match motion {
+      :press(heap) => {
+        hands.press(hand, heap)
+        (is_down[number], over[number]) = (true, heap)
+      }
+      :move(heap) => {
+        hands.move(hand, heap)
+        over[number] = heap
+      }
+      :release => {
+        hands.release(hand)
+        is_down[number] = false
+      }
+    }
+
+    held = [0, 1, 2].filter(k => is_down[k]).filter_map(k => over[k])
+    if hands.gust() is some(stall) { expect held.has(stall) } else { expect held.is_empty() }
+  }
+}
