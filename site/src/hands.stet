@@ -4,19 +4,21 @@ import ./village { Stall }
 // A `contact` is a finger or a pen, by the browser's number for it.
 pub type Hand = mouse | contact(Int)
 
-pub type Hands { is_pressed: Bool = false, heap: Stall? = none }
+// Each hand that's down, in the order that they were pressed, with the heap under it if there's
+// one.
+pub type Hands { down: Map<Hand, Stall?> = Map() }
 
 pub fn Hands.new() -> Hands { Hands {} }
 
-// `heap` is the one under that hand, if there is one.
-pub fn Hands.press(edit self, _hand: Hand, heap: Stall?) { (@is_pressed, @heap) = (true, heap) }
+pub fn Hands.press(edit self, hand: Hand, heap: Stall?) { @down[hand] = heap }
 
 pub fn Hands.move(edit self, hand: Hand, heap: Stall?) {
-  if @is_down(hand) { @heap = heap }
+  if @is_down(hand) { @down[hand] = heap }
 }
 
-pub fn Hands.release(edit self, _hand: Hand) { (@is_pressed, @heap) = (false, none) }
+pub fn Hands.release(edit self, hand: Hand) { @down.retain((other, _) => other != hand) }
 
-pub fn Hands.is_down(self, _hand: Hand) -> Bool { @is_pressed }
+pub fn Hands.is_down(self, hand: Hand) -> Bool { @down.has(hand) }
 
-pub fn Hands.gust(self) -> Stall? { @heap }
+// There's only one gust, so if several heaps are held, it goes to the one that was pressed last.
+pub fn Hands.gust(self) -> Stall? { @down.values().filter_map(heap => heap).last() }

@@ -28,3 +28,14 @@ test "there's a gust just while some hand holds a heap, and it's at a heap that'
     if hands.gust() is some(stall) { expect held.has(stall) } else { expect held.is_empty() }
   }
 }
+
+test "the heap that was pressed last has the gust, and gives it back when it's let go" {
+  var hands = Hands()
+  for stall, hand in all_hands { hands.press(hand, stall) }
+  hands.release(all_hands[0])
+  hands.move(all_hands[1], 7)
+  expect hands.gust() == 2
+
+  hands.release(all_hands[2])
+  expect hands.gust() == 7
+}
