@@ -59,8 +59,9 @@ test "a gust at one stall starves the next, which recovers when it's let go" wit
   expect figures(tab, 2)[0] > 25_000
 }
 
-// A browser sends several of these events together, so each is also sent by itself.
-type Ending = dragged_off | touch_interrupted | only_cancel | only_leave | context_menu
+// A browser sends several of these events together, so each is also sent by itself. In another tab,
+// the page can't hear the button being released.
+type Ending = dragged_off | touch_interrupted | only_cancel | only_leave | context_menu | other_tab
 
 test "a gust ends however the hold does, and a pointer that hovers raises none" with test_tabs {
   set_time_limit(6m)
@@ -83,6 +84,10 @@ test "a gust ends however the hold does, and a pointer that hovers raises none" 
       :only_cancel => tab.fire_event(css("canvas"), "pointercancel")
       :only_leave => tab.fire_event(css("canvas"), "pointerleave")
       :context_menu => tab.fire_event(css("canvas"), "contextmenu")
+      :other_tab => {
+        tab.hide()
+        tab.show()
+      }
     }
 
     if ending != :dragged_off { hover_on_green(tab, 1.0, 14.0) }
