@@ -92,6 +92,14 @@ pub fn let_go(event: PointerEvent) {
   @today.gust = @holds.gust()
 }
 
+// The page isn't told of a release that comes while another window or tab is in front.
+task let_go_on_leaving {
+  loop {
+    await Window.wait_for(["blur", "visibilitychange"])
+    (@holds, @touch, @today.gust) = (Hands(), none, none)
+  }
+}
+
 fn hand_of(event: PointerEvent) -> Hand {
   if event.touch or event.pen { :contact(event.id) } else { :mouse }
 }
