@@ -120,6 +120,24 @@ test "a mouse that hovers raises no gust, though a finger is on the grass" with 
   expect figures(tab, 2)[0] > 22_000
 }
 
+test "holding G on a stall's name raises a gust there, until it's let go or the focus moves"
+    with test_tabs {
+  set_time_limit(6m)
+  tab = open_fair()
+  tab.click("Rivals rest")
+  tab.click("Hurry")
+  for is_let_go in [true, false] {
+    tab.focus("Play as Tombola")
+    tab.key_down("g")
+    wait(3s)
+    expect figures(tab, 2)[0] < 15_000 and tab.texts(css(".yours h2")) == ["Cider Press"]
+
+    if is_let_go { tab.key_up("g") } else { tab.focus("Hint") }
+    wait(5s)
+    expect figures(tab, 2)[0] > 22_000
+  }
+}
+
 test "the panel says where the player's share comes from, and how the fair works" with test_tabs {
   set_time_limit(6m)
   tab = open_fair()
