@@ -38,7 +38,7 @@ view Explanation() {
     <b>"You have {ribbon_count} ribbons. "</b>
     "Each holds one signpost however you set it, and nobody else can touch it. Break into a circle, or "
     "close one of your own, and try for first place. Press a stall's name to play as that stall, "
-    "or hold a heap to blow its tickets off course."
+    "or hold a heap to blow its tickets off course. With a keyboard, hold G on its name."
   </p>
   <p>
     <b>"The bell decides. "</b>

@@ -15,7 +15,8 @@ claim never uses Board.repaint except [Fair.step]
 claim never uses Board.new except [Fair.new]
 
 view Page() {
-  <main class="dark">
+  // A key's release is heard here, since the name that it was pressed on goes if the GPU does.
+  <main class="dark" on.keyup={game.let_go_of_key()}>
     <div class="green">
       <canvas
         role="img"

@@ -86,8 +86,21 @@ pub fn move_pointer(event: PointerEvent) {
   @today.gust = @holds.gust()
 }
 
-pub fn let_go(event: PointerEvent) {
-  @holds.release(hand_of(event))
+// A key holds a heap at its middle.
+pub fn hold_by_key(stall: Stall) {
+  @holds.press(:keyboard, stall)
+  @touch = Touch { at: @plan.place(stall), is_pressed: true }
+  @today.gust = @holds.gust()
+}
+
+pub fn let_go(event: PointerEvent) { release(hand_of(event)) }
+
+pub fn let_go_of_key() {
+  if @holds.is_down(:keyboard) { release(:keyboard) }
+}
+
+fn release(hand: Hand) {
+  @holds.release(hand)
   @touch = none
   @today.gust = @holds.gust()
 }

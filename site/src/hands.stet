@@ -2,7 +2,7 @@
 import ./village { Stall }
 
 // A `contact` is a finger or a pen, by the browser's number for it.
-pub type Hand = mouse | contact(Int)
+pub type Hand = mouse | contact(Int) | keyboard
 
 // Each hand that's down, in the order that they were pressed, with the heap under it if there's
 // one.

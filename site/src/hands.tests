@@ -1,12 +1,12 @@
-const all_hands: List<Hand> = [:mouse, :contact(2), :contact(3)]
+const all_hands: List<Hand> = [:mouse, :contact(2), :contact(3), :keyboard]
 
-type HandNumber = Int where 0 <= it < 3
+type HandNumber = Int where 0 <= it < 4
 type Motion = press(Stall?) | move(Stall?) | release
 
 test "there's a gust just while some hand holds a heap, and it's at a heap that's held" (
   motions: List<(HandNumber, Motion)>,
 ) {
-  var hands = Hands(), is_down = [false; 3], over = List<Stall?>.filled(3, none)
+  var hands = Hands(), is_down = [false; 4], over = List<Stall?>.filled(4, none)
   for (number, motion) in motions {
     hand = all_hands[number]
     match motion {
@@ -24,14 +24,14 @@ test "there's a gust just while some hand holds a heap, and it's at a heap that'
       }
     }
 
-    held = [0, 1, 2].filter(k => is_down[k]).filter_map(k => over[k])
+    held = [0, 1, 2, 3].filter(k => is_down[k]).filter_map(k => over[k])
     if hands.gust() is some(stall) { expect held.has(stall) } else { expect held.is_empty() }
   }
 }
 
 test "the heap that was pressed last has the gust, and gives it back when it's let go" {
   var hands = Hands()
-  for stall, hand in all_hands { hands.press(hand, stall) }
+  for stall, hand in all_hands[..3] { hands.press(hand, stall) }
   hands.release(all_hands[0])
   hands.move(all_hands[1], 7)
   expect hands.gust() == 2

@@ -35,11 +35,17 @@ view StallName(stall: Stall) {
       aria-pressed={@is_yours}
       aria-label="Play as {stalls.name(stall)}"
       on.click={game.choose(stall)}
+      on.keydown={if is_gust_key(event) { game.hold_by_key(stall) }}
+      on.blur={game.let_go_of_key()}
     >
       if @is_yours { "★ " }
       {stalls.name(stall)}
     </button>
   </Pinned>
+}
+
+fn is_gust_key(event: KeyEvent) -> Bool {
+  event.key.lower_ascii() == "g" and not (event.ctrl or event.alt or event.meta)
 }
 
 view PostButton(id: PathId) {

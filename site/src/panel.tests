@@ -138,6 +138,20 @@ test "holding G on a stall's name raises a gust there, until it's let go or the 
   }
 }
 
+test "a key that's let go while the GPU is away doesn't leave a gust blowing" with test_tabs {
+  set_time_limit(6m)
+  tab = open_fair()
+  tab.click("Rivals rest")
+  tab.click("Hurry")
+  tab.focus("Play as Tombola")
+  tab.key_down("g")
+  tab.lose_gpu(missing_for: 1s)
+  wait(500ms)
+  tab.key_up("g")
+  wait(6s)
+  expect figures(tab, 2)[0] > 22_000
+}
+
 test "the panel says where the player's share comes from, and how the fair works" with test_tabs {
   set_time_limit(6m)
   tab = open_fair()
