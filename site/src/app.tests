@@ -266,6 +266,17 @@ test "on a phone the village is turned on its side, with its buttons still over 
   expect tab.is_visible("Tombola → Puppets")
 }
 
+test "on a phone that's held sideways, a press on the end of a name chooses that stall"
+    with test_tabs {
+  set_time_limit(6m)
+  tab = open_fair(width: 740, height: 340)
+  (green, name) = (tab.bounding_box(css(".green")), tab.bounding_box("Play as Coconut Shy"))
+  tab.point_at(css(".green"), name.x - green.x + 6.0, name.y - green.y + name.height / 2.0)
+  tab.pointer_down()
+  tab.pointer_up()
+  expect tab.texts(css(".yours h2")) == ["Coconut Shy"]
+}
+
 test "the fair goes on as it was after the browser takes its GPU away" with test_tabs {
   set_time_limit(6m)
   tab = open_fair()
