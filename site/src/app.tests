@@ -277,6 +277,27 @@ test "on a phone that's held sideways, a press on the end of a name chooses that
   expect tab.texts(css(".yours h2")) == ["Coconut Shy"]
 }
 
+// A step fails if the pointer finds something else where it's sent.
+test "on any screen, both ends of each name and the middle of each post can be pressed"
+    with test_tabs {
+  set_time_limit(6m)
+  tab = open_fair()
+  tab.click("Pause")
+  for (width, height) in [(360, 640), (740, 340), (1100, 700)] {
+    tab.resize(width, height)
+    wait(250ms)
+    for stall, box in tab.bounding_boxes(css(".stall-name")) {
+      for x in [3.0, box.width - 3.0] {
+        expect tab.point_at("Play as {stalls.name(stall)}", x, box.height / 2.0) succeeds
+      }
+    }
+
+    for id, box in tab.bounding_boxes(css(".post")) {
+      expect tab.point_at(css("#post-{id}"), box.width / 2.0, box.height / 2.0) succeeds
+    }
+  }
+}
+
 test "the fair goes on as it was after the browser takes its GPU away" with test_tabs {
   set_time_limit(6m)
   tab = open_fair()
