@@ -18,6 +18,8 @@ canvas { position: absolute; inset: 0; width: 100%; height: 100%; touch-action: 
   font-size: clamp(9px, 1.5cqmin, 15px); font-weight: 600; line-height: 1.35;
   color: #fff4dc; background: #0b1219e6;
 }
+/* On a small screen a post's unseen target reaches under the names, and a press goes to what's seen. */
+.pinned:has(.stall-name, .gain), .bell { z-index: 1; }
 .stall-name:hover { border-color: var(--gold); }
 .stall-name[aria-pressed=true] { color: #2a1a00; background: var(--gold); box-shadow: 0 0 1em #ffce5c99; }
 
