@@ -320,6 +320,14 @@ test "a number that's typed into the address of an open fair opens that fair" wi
   expect tab.texts(css(".yours h2, .due")) == ["Cider Press", "Due 1,438 tickets in the long run"]
 }
 
+test "a number that's too long for an Int always opens the same fair" with test_tabs {
+  tab = open_blank_tab()
+  tab.visit("/#12345678901234567890")
+  rings = tab.texts(css(".ledger tbody td:nth-child(3)"))
+  tab.reload()
+  expect rings.size == 12 and tab.texts(css(".ledger tbody td:nth-child(3)")) == rings
+}
+
 test "without WebGPU, the page says so" with test_tabs {
   tab = open_blank_tab()
   tab.visit("/")
