@@ -4,6 +4,7 @@ import gpu
 import graphics
 import shading { Vec2, vec2 }
 import widgets/toasts
+import ./address
 import ./advice
 import ./breeze { Touch }
 import ./fair { Fair, steps_per_second }
@@ -58,13 +59,9 @@ fn shares_if_tried() -> Amounts? {
   if way == @board.signs[id] { none } else { @board.shares_if(id, way) }
 }
 
-// An address that ends in a number, such as "#7", always opens the same fair.
-fn fair_number() -> Int? {
-  (_, after) = Window.address().cut('#')
-  after?.to_int()
-}
+fn fair_number() -> Int? { address.fair_number(Window.address()) }
 
-// A browser doesn't load the page again when only that number changes.
+// A browser doesn't load the page again when only the fair's number changes.
 task follow_address {
   loop {
     await Window.wait_for(["hashchange"])
