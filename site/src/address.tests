@@ -7,6 +7,8 @@ test "any run of digits names a fair, and its last digit matters" (digits: List<
   expect fair_number("/#x{start}1") is none and fair_number("/{start}1") is none
 }
 
+expect fair_number("/") is none and fair_number("/#") is none
+
 test "a number that fits in an Int names the fair of that number" (number: Int) {
   expect fair_number("/#{number}") == number
 }
