@@ -7,7 +7,7 @@ import ./crowd { Crowd, TicketId, batch_size, round_steps }
 import ./rivals { Move }
 import ./village { Amounts, Exits, Signs, Stall, Way, path_count, stall_count }
 
-// A panic would stop the fair. This leaves guards only on counts, such as that of the steps.
+// This leaves guards only on counts, such as that of the steps.
 must only panic explicitly
 
 pub const steps_per_second = 60
@@ -40,7 +40,7 @@ pub type Fair {
   pub readonly has_player_won: Bool = false,
   pub readonly news: List<News> = [],
   pub readonly steps: Size = 0,
-  news_count: Int = 0,
+  news_count: Size = 0,
   next_rival: Stall = 0,
   next_turn_at: Int = pause_after_move,
   rng: Rng,
@@ -76,6 +76,9 @@ fn random_way(edit rng: Rng) -> Way {
 }
 
 pub fn Fair.step(edit self) {
+  // A panic would stop the fair. This covers all that a step calls, in any module.
+  claim never panics except [count_one]
+
   // What the player has set stays as it is.
   claim keeps_ribbons(old @board, @board)
   claim @board.wind == (old @board).wind and @board.player == (old @board).player
@@ -108,7 +111,7 @@ pub fn Fair.step(edit self) {
   }
 
   @crowd.step(@open_exits(), @board.wind, edit @rng)
-  @steps += 1
+  count_one(edit @steps)
   if @steps % raffle_steps == 0 { @ring_bell() }
   if @are_rivals_resting { return }
 
@@ -140,7 +143,7 @@ pub fn Fair.winner(self) -> Stall? {
 
 fn Fair.ring_bell(edit self) {
   winner = @golden_stall()
-  @prizes[winner] += 1
+  count_one(edit @prizes[winner])
   @has_player_won = winner == @board.player
   @announce(:won(winner))
 }
@@ -172,7 +175,10 @@ fn Fair.give_rival_a_turn(edit self) {
 }
 
 fn Fair.announce(edit self, event: Event) {
-  @news_count += 1
+  count_one(edit @news_count)
   @news.insert(0, News { id: @news_count, step: @steps, event })
   @news.truncate(most_news)
 }
+
+// At five times its pace, the fair would take millions of years to overflow a count.
+fn count_one(edit count: Size) { count += 1 }
