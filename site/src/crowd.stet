@@ -44,7 +44,7 @@ pub fn Crowd.new() -> Crowd {
 
 // What a step does to a ticket that's then of this age. It sets off by one of its stall's exits or
 // on the wind, or it lands where it was bound, or it stays as it was.
-spec fn is_due_move(before: Ticket, after: Ticket, age: Batch, exits: Exits) -> Bool {
+pub spec fn is_due_move(before: Ticket, after: Ticket, age: Batch, exits: Exits) -> Bool {
   if age == 0 {
     after.stall == before.stall and (after.is_blown or exits[after.stall].has(after.bound_for))
   } else if age == flight_steps {

@@ -3,8 +3,8 @@
 import random { Rng }
 import ./board { Board, is_lawful_turn, keeps_ribbons }
 import ./circles { Circle }
-import ./crowd { Crowd, TicketId, batch_size, round_steps }
-import ./rivals { Move }
+import ./crowd { Crowd, TicketId, batch_size, is_due_move, round_steps }
+import ./rivals { Move, is_pass_or_one_move }
 import ./village { Amounts, Exits, Signs, Stall, Way, path_count, stall_count }
 
 // This leaves guards only on counts, such as that of the steps.
@@ -87,6 +87,7 @@ pub fn Fair.step(edit self) {
   // Apart from the warden's round, five seconds after a bell, only one rival's turn alters signs.
   claim if @steps < raffle_steps or @steps % raffle_steps != warden_delay {
     is_lawful_turn(old @board, @board, old @next_rival)
+      and is_pass_or_one_move(old @board, @board, old @next_rival)
   }
 
   claim if @are_rivals_resting { identical(@board, old @board) }
@@ -97,6 +98,11 @@ pub fn Fair.step(edit self) {
       @gust != ticket.stall
         and village.exits_from((old @board).signs, ticket.stall).has(ticket.bound_for)
     }
+  }
+
+  // Nothing else moves a ticket, such as the bell or the warden.
+  claim every id: TicketId {
+    is_due_move((old @crowd).tickets[id], @crowd.tickets[id], @crowd.age_of(id), old @open_exits())
   }
 
   // At the bell, the stall that has the golden ticket gets one more win. The ticket has landed.

@@ -16,7 +16,7 @@ pub data Post { id: PathId, way: Way, neighbor: Stall }
 // Makes the move that raises this rival's share most, if there's one that's worth making.
 pub fn take_turn(edit board: Board, rival: Stall) -> Move? {
   claim is_lawful_turn(old board, board, rival)
-  claim is_one_sign_apart((old board).signs, board.signs)
+  claim is_pass_or_one_move(old board, board, rival)
 
   // What's reported is what happened.
   claim match result {
@@ -26,14 +26,19 @@ pub fn take_turn(edit board: Board, rival: Stall) -> Move? {
       and board.signs == signs_after((old board).signs, move.taken_down, move.put_up)
   }
 
-  // A move gains 50 tickets or more, and leaves the rival a sign.
-  claim if result is some(move) {
-    move.gain >= 50 and not village.exits_from(board.signs, rival).is_empty()
-  }
+  claim if result is some(move) { move.gain >= 50 }
 
   move = try best_move(board, rival)
   board.consider(rival, signs_after(board.signs, move.taken_down, move.put_up))
   move
+}
+
+// A move alters one sign, gains 50 tickets or more, and leaves the rival a sign.
+pub spec fn is_pass_or_one_move(before: Board, after: Board, rival: Stall) -> Bool {
+  identical(after, before)
+    or (is_one_sign_apart(before.signs, after.signs)
+      and after.shares[rival] - before.shares[rival] >= 50
+      and not village.exits_from(after.signs, rival).is_empty())
 }
 
 // At most one sign has come down, and at most one has gone up.
