@@ -112,3 +112,33 @@ test "a gust blows away all who leave a stall, and afterward the heaps return to
   run_for(edit fair, 30 * round_steps)
   for stall, share in fair.board.shares { expect (fair.crowd.heaps[stall] - share).abs() < 500 }
 }
+
+// The claims would let the wind take every ticket. Of n that leave a stall, the number blown varies
+// by at most half the square root of n, and this allows four times that.
+test "the wind takes its share at each stall, and a gust adds to that only where it's held" {
+  set_time_limit(120s)
+  var fair = Fair(1)
+  fair.are_rivals_resting = true
+  exits = village.exits(fair.board.signs)
+  for held in 0..stall_count {
+    fair.gust = held
+    fair.board.set_wind(5 + 5 * held)
+
+    var left = List.filled(stall_count, 0), blown = List.filled(stall_count, 0)
+    for _ in 0..round_steps {
+      fair.step()
+      for ticket in fair.crowd.tickets[fair.crowd.turn * batch_size..][..batch_size] {
+        left[ticket.stall] += 1
+        if ticket.is_blown { blown[ticket.stall] += 1 }
+      }
+    }
+
+    for stall, count in left {
+      if stall == held or exits[stall].is_empty() {
+        expect blown[stall] == count > 0
+      } else {
+        expect F64((blown[stall] - count * fair.board.wind / 100).abs()) < 2.0 * F64(count).sqrt()
+      }
+    }
+  }
+}
