@@ -56,7 +56,8 @@ pub fn Fair.new(seed: Int) -> Fair {
   for edit way in signs { way = random_way(edit rng) }
 
   var board = Board(signs, 0, 15), crowd = Crowd()
-  board.choose(board.shares.find(board.shares.min() else 0) else 0)
+  least = board.shares.min() else panic("there are stalls")
+  board.choose(board.shares.find(least) else panic("some stall has the least"))
   exits = village.exits(signs)
   for done in 0..round_steps {
     invariant crowd.turn == done % round_steps

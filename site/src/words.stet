@@ -52,7 +52,7 @@ fn deed(move: Move) -> Text {
     (some(down), some(up)) => "points to {name(up.neighbor)} instead of {name(down.neighbor)}"
     (some(down), none) => "takes down its sign to {name(down.neighbor)}"
     (none, some(up)) => "puts up a sign to {name(up.neighbor)}"
-    (none, none) => "stands pat"
+    (none, none) => panic("a move that gains has altered a sign")
   }
 }
 
