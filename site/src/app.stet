@@ -9,7 +9,7 @@ import ./overlay { Overlay }
 import ./panel { Panel }
 
 // No handler or task goes around the fair's rules. Only a step of the fair plays for a rival or the
-// warden, and the board is never swapped for a new one.
+// warden, and only opening a fair makes a new board.
 claim never uses Board.consider except [Fair.step]
 claim never uses Board.repaint except [Fair.step]
 claim never uses Board.new except [Fair.new]
