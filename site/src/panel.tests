@@ -97,6 +97,24 @@ test "a gust ends however the hold does, and a pointer that hovers raises none" 
   }
 }
 
+// No step blurs the window, but tabbing back from the page's first control does, and sends nothing
+// else that would end a gust. The button is never released.
+test "a gust ends when the window loses the focus, though its tab is still showing" with test_tabs {
+  set_time_limit(6m)
+  tab = open_fair()
+  tab.click("Rivals rest")
+  tab.click("Hurry")
+  press_on_green(tab, 0.0, 14.0)
+  tab.focus("Play as Hook-a-Duck")
+  tab.press("shift+tab")
+  wait(3s)
+  expect tab.is_focused("Play as Toffee Apples") and figures(tab, 2)[0] < 15_000
+
+  tab.press("shift+tab")
+  wait(5s)
+  expect figures(tab, 2)[0] > 22_000
+}
+
 test "a gust goes on while its finger is down, though another taps the grass" with test_tabs {
   set_time_limit(6m)
   tab = open_fair()
