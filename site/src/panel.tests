@@ -19,6 +19,38 @@ test "the ledger ranks the stalls by their rings, and both of its columns add up
   expect tab.is_visible("100,000 in the heaps, and 100,000 in the rings")
 }
 
+// Plays as a stall, and reads its place and its ring.
+fn standing_of(tab: BrowserTab, name: Str) -> List<Text> {
+  tab.click("Play as {name}")
+  tab.texts(css(".place, .ledger tr:has(.mine) td:nth-child(3)"))
+}
+
+// Only the wind feeds these three, and each is due 4,684.57 tickets.
+test "equal stalls share a place, though rounding parts their rings" with test_tabs {
+  set_time_limit(6m)
+  tab = open_fair(number: 32)
+  expect tab.texts(css(".yours h2, .place")) == ["Tombola", "joint 10th"]
+  expect standing_of(tab, "Ices") == ["joint 10th", "4,685"]
+  expect standing_of(tab, "Hook-a-Duck") == ["joint 10th", "4,685"]
+  expect standing_of(tab, "Tombola") == ["joint 10th", "4,684"]
+  expect standing_of(tab, "Pickles") == ["9th", "5,481"]
+  expect figures(tab, 3).sum() == 100_000
+}
+
+test "all who tie for most get first place's look, and the next stall counts them" with test_tabs {
+  set_time_limit(6m)
+  tab = open_fair(number: 11)
+  tab.click("Hurry")
+  wait(10s)
+  tab.click("Pause")
+  for (name, ring) in [("Hot Pies", "16,820"), ("Tombola", "16,820"), ("Fiddlers", "16,819")] {
+    expect standing_of(tab, name) == ["joint 1st", ring] and tab.is_visible(css(".yours.first"))
+  }
+
+  expect standing_of(tab, "Fortunes") == ["4th", "13,303"]
+  expect not tab.is_visible(css(".yours.first"))
+}
+
 test "while the rivals rest, the heaps catch up with their rings" with test_tabs {
   set_time_limit(6m)
   tab = open_fair()
