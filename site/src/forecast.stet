@@ -68,12 +68,23 @@ fn round_to_tickets(parts: Amounts) -> Amounts {
     (result[stall] * parts_per_ticket - parts[stall]).abs() < parts_per_ticket
   }
 
+  // Rounding can part equal shares, but by one ticket at most, which still counts as a tie.
+  claim every one: Stall {
+    every other: Stall {
+      if parts[one] - parts[other] < parts_per_ticket { result[one] - result[other] <= 1 }
+    }
+  }
+
   var tickets: Amounts = parts.map(part => part / parts_per_ticket)
   var owed: List<Int> = parts.map(part => part % parts_per_ticket)
   for given in tickets.sum()..ticket_count {
     invariant tickets.sum() == given and owed.sum() == (ticket_count - given) * parts_per_ticket
     invariant every k: Stall {
       owed[k] == parts[k] - tickets[k] * parts_per_ticket and owed[k].abs() < parts_per_ticket
+    }
+
+    invariant every one: Stall {
+      every other: Stall { owed[one] - owed[other] <= parts_per_ticket }
     }
 
     stall = largest(owed)

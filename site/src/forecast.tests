@@ -1,3 +1,4 @@
+import ./board { Board }
 import ./helpers { signs_of }
 
 test "with no signs the shares are even, and the odd tickets aren't lost" {
@@ -66,4 +67,16 @@ test "each share is within a ticket of the exact answer" (signs: Signs, wind: Wi
 
 test "so it is for two closed circles in the lightest wind, which settle slowest" {
   expect_exact(signs_of([(0, 1), (1, 4), (4, 0), (3, 0), (7, 3), (8, 9), (9, 11), (11, 8)]), 5)
+}
+
+// The elimination is good to far better than a millionth of a ticket.
+test "stalls whose exact shares are equal have the same place" (signs: Signs, wind: Wind) {
+  (exact, board) = (exact_shares(signs, wind), Board(signs, 0, wind))
+  for one in 0..stall_count {
+    for other in 0..one {
+      if (exact[one] - exact[other]).abs() < 0.000_001 {
+        expect board.place_of(one) == board.place_of(other)
+      }
+    }
+  }
 }
