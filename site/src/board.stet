@@ -58,25 +58,6 @@ pub fn Board.choose(edit self, stall: Stall) {
   @player = stall
 }
 
-// 1 is first place, and stalls that tie share a place.
-pub fn Board.place_of(self, stall: Stall) -> Int {
-  claim (result == 1) == every share in @shares { share <= @shares[stall] }
-  claim result == village.stall_count + 1 - @shares.count(share => share <= @shares[stall])
-
-  1 + @shares.count(share => share > @shares[stall])
-}
-
-pub proof fn places_go_by_share(board: Board, one: Stall, other: Stall) {
-  claim (board.place_of(one) == board.place_of(other)) == (board.shares[one] == board.shares[other])
-  claim (board.place_of(one) < board.place_of(other)) == (board.shares[one] > board.shares[other])
-}
-
-pub proof fn rounding_never_decides_a_place(board: Board, one: Stall, other: Stall) {
-  claim if board.shares[one] >= board.shares[other] - 1 {
-    board.place_of(one) <= board.place_of(other)
-  }
-}
-
 // What the shares would be if one post pointed this way.
 pub fn Board.shares_if(self, id: PathId, way: Way) -> Amounts {
   forecast.shares(village.with_way(@signs, id, way), @wind)

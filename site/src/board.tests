@@ -79,15 +79,3 @@ test "a rival can't take down another stall's sign, and nobody moves for the pla
   board.consider(4, closed_circle())
   expect board == open_circle(4)
 }
-
-test "places go by share" {
-  board = Board(signs_of([(0, 1), (1, 4)]), 0, 15)
-  expect board.place_of(4) == 1 and board.place_of(1) == 2
-}
-
-// With no signs, four stalls have 8,334 tickets and the other eight have 8,333.
-test "stalls that tie share the best of their places" {
-  board = Board(signs_of([]), 0, 15)
-  places = List.filled_by(12, stall => board.place_of(stall))
-  expect places.sorted() == List.filled(4, 1) + List.filled(8, 5)
-}

@@ -1,5 +1,5 @@
-import ./board { Board }
 import ./helpers { signs_of }
+import ./places { place_of }
 
 test "with no signs the shares are even, and the odd tickets aren't lost" {
   expect shares(signs_of([]), 15).sorted() == List.filled(8, 8333) + List.filled(4, 8334)
@@ -71,11 +71,11 @@ test "so it is for two closed circles in the lightest wind, which settle slowest
 
 // The elimination is good to far better than a millionth of a ticket.
 test "stalls whose exact shares are equal have the same place" (signs: Signs, wind: Wind) {
-  (exact, board) = (exact_shares(signs, wind), Board(signs, 0, wind))
+  (exact, rings) = (exact_shares(signs, wind), shares(signs, wind))
   for one in 0..stall_count {
     for other in 0..one {
       if (exact[one] - exact[other]).abs() < 0.000_001 {
-        expect board.place_of(one) == board.place_of(other)
+        expect place_of(rings, one) == place_of(rings, other)
       }
     }
   }

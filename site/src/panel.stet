@@ -7,6 +7,7 @@ import ./crier { NewsList }
 import ./game { Pace }
 import ./ledger { Ledger }
 import ./overlay { Dot }
+import ./places
 import ./stalls
 import ./words
 
@@ -29,13 +30,16 @@ pub view Panel() {
 
 view YourStall() {
   live player = game.board.player
-  live place = game.board.place_of(@player)
+  live place = places.place_of(game.board.shares, @player)
   live spare = ribbon_count - game.board.ribbons.size
 
   <section class="yours" class.first={@place == 1} aria-label="Your stall">
     <div class="row">
       <h2><Dot stall={@player}/>{stalls.name(@player)}</h2>
-      <b class="place end">{words.ordinal(@place)}</b>
+      <b class="place end">
+        if places.is_joint(game.board.shares, @player) { "joint " }
+        {words.ordinal(@place)}
+      </b>
     </div>
     <p class="due">"Due {game.board.shares[@player].with_commas()} tickets in the long run"</p>
     <p class="sources muted">{words.sources(advice.sources(game.board))}</p>
