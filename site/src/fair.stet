@@ -13,6 +13,10 @@ must only panic explicitly
 pub const steps_per_second = 60
 pub const raffle_steps = 16 * round_steps
 
+// Entries close as the clock turns to this many seconds.
+pub const closing_seconds = 30
+const closing_step = raffle_steps - closing_seconds * steps_per_second
+
 // The warden waits for the fireworks to finish.
 const warden_delay = 5 * steps_per_second
 
@@ -30,13 +34,15 @@ pub type Event = moved(Move) | circle_closed(Circle) | won(Stall) | repainted
 pub data News { key id: Int, step: Size, event: Event }
 
 // `gust` is a stall whose tickets are all being blown away. `news` has the latest first.
-// `has_player_won` is about the latest bell, and the stall that the player had when it rang.
+// `entry` is the stall that the player had when entries closed, and is none while they're open.
+// `has_player_won` is about the latest bell.
 pub type Fair {
   pub board: Board,
   pub gust: Stall? = none,
   pub are_rivals_resting: Bool = false,
   pub readonly crowd: Crowd,
   pub readonly prizes: Amounts,
+  pub readonly entry: Stall? = none,
   pub readonly has_player_won: Bool = false,
   pub readonly news: List<News> = [],
   pub readonly steps: Size = 0,
@@ -47,6 +53,8 @@ pub type Fair {
 }
   // The tickets keep time with the fair, so the bell always finds them at the same point.
   claim @crowd.turn == @steps % round_steps
+  // The bell always finds an entry, and it's never left over from the raffle before.
+  claim (@entry is none) == (@steps % raffle_steps < closing_step)
 
 // The player starts with the stall that has most to gain, and tickets are already in the air.
 pub fn Fair.new(seed: Int) -> Fair {
@@ -106,20 +114,35 @@ pub fn Fair.step(edit self) {
     is_due_move((old @crowd).tickets[id], @crowd.tickets[id], @crowd.age_of(id), old @open_exits())
   }
 
+  // The stall that's being played as the clock turns to 0:30 is the entry, from then until the
+  // bell.
+  claim if @seconds_to_bell() > 30 {
+    @entry is none
+  } else if old @seconds_to_bell() > 30 {
+    @entry == @board.player
+  } else {
+    @entry == old @entry
+  }
+
   // At the bell, the stall that has the golden ticket gets one more win. The ticket has landed.
   claim @steps == old @steps + 1
   claim if @steps % raffle_steps == 0 {
     winner = @crowd.tickets[golden_ticket].stall
     @prizes == (old @prizes).with_item_at(winner, (old @prizes)[winner] + 1)
       and @crowd.age_of(golden_ticket) >= crowd.flight_steps
-      and @has_player_won == (winner == @board.player)
+      and @has_player_won == (old @entry == winner)
   } else {
     @prizes == old @prizes and @has_player_won == old @has_player_won
   }
 
   @crowd.step(@open_exits(), @board.wind, edit @rng)
   count_one(edit @steps)
-  if @steps % raffle_steps == 0 { @ring_bell() }
+  if @steps % raffle_steps == closing_step { @entry = @board.player }
+  if @steps % raffle_steps == 0 {
+    @entry = none
+    @ring_bell()
+  }
+
   if @are_rivals_resting { return }
 
   if @steps > raffle_steps and @steps % raffle_steps == warden_delay { @send_warden() }

@@ -19,6 +19,33 @@ test "at the bell, the prize goes to the stall where the golden ticket is restin
   expect fair.news.any(news => news.event == :won(ticket.bound_for))
 }
 
+// The clock turns to 0:30 at step 2,200. While the rivals rest, the player's stall has no effect on
+// where the golden ticket goes, so the winner is known beforehand.
+test "whenever the player takes or leaves the winning stall, the win goes by who had it at 0:30" {
+  set_time_limit(120s)
+  var fair = Fair(1)
+  fair.are_rivals_resting = true
+  for _ in 0..2 {
+    opening = fair
+    run_for(edit fair, raffle_steps)
+    winner = fair.golden_stall()
+    loser = (winner + 1) % stall_count
+    for (first, second) in [(winner, loser), (loser, winner)] {
+      for change_at in [0, 2199, 2200, raffle_steps - 1] {
+        fair = copy opening
+        fair.board.choose(first)
+        run_for(edit fair, change_at)
+        expect (fair.seconds_to_bell() > 30) == (change_at < 2200)
+
+        fair.board.choose(second)
+        run_for(edit fair, raffle_steps - change_at)
+        entered = if change_at < 2200 { second } else { first }
+        expect fair.winner() == winner and fair.has_player_won == (entered == winner)
+      }
+    }
+  }
+}
+
 // With more bells than stalls, some stall has to win twice.
 test "over thirteen raffles, each win is added to those before, and celebrated for five seconds" {
   set_time_limit(120s)
