@@ -49,41 +49,6 @@ fn wins_of_player(tab: BrowserTab) -> List<Text> {
   tab.texts(css(".ledger tr:has(.mine) td:nth-child(4)"))
 }
 
-// In this fair, Cider Press has the golden ticket at both of the first two bells.
-test "a stall wins twice, the second time as the player's" with test_tabs {
-  set_time_limit(6m)
-  tab = open_fair(number: 6)
-  tab.click("Hurry")
-  wait(13750ms)
-  expect tab.texts(css(".bell b")) == ["Cider Press wins the raffle"]
-  expect tab.texts(css(".news li")).has("The bell! Cider Press holds the golden ticket.")
-  expect wins_of_player(tab) == [""]
-
-  wait(1s)
-  expect tab.texts(css(".news li"))[0] == "The warden repaints the signs for a new raffle."
-
-  wait(11500ms)
-  tab.click("Play as Cider Press")
-  expect tab.texts(role(:timer)) == ["0:02"] and wins_of_player(tab) == ["1"]
-
-  wait(500ms)
-  expect tab.texts(css(".bell b")) == ["You win the raffle!"]
-  expect wins_of_player(tab) == ["2"]
-
-  tab.click("Play as Ices")
-  expect tab.texts(css(".bell b")) == ["You win the raffle!"]
-}
-
-test "taking over the winning stall after the bell doesn't make its win the player's"
-    with test_tabs {
-  set_time_limit(6m)
-  tab = open_fair(number: 6)
-  tab.click("Hurry")
-  wait(13750ms)
-  tab.click("Play as Cider Press")
-  expect tab.texts(css(".bell b")) == ["Cider Press wins the raffle"]
-}
-
 // The clock is away while a win is celebrated.
 fn seconds_on_clock(tab: BrowserTab) -> Int? {
   (minutes, seconds) = (try tab.texts(role(:timer)).first()).cut(':')
@@ -111,6 +76,45 @@ fn next_result(tab: BrowserTab) -> List<Text> {
   tab.texts(css(".bell b"))
 }
 
+// In this fair, Cider Press has the golden ticket at both of the first two bells.
+test "a stall wins twice, the second time as the player's" with test_tabs {
+  set_time_limit(6m)
+  tab = open_fair(number: 6)
+  tab.click("Hurry")
+  wait(13750ms)
+  expect tab.texts(css(".bell b")) == ["Cider Press wins the raffle"]
+  expect tab.texts(css(".news li")).has("The bell! Cider Press holds the golden ticket.")
+  expect wins_of_player(tab) == [""]
+
+  wait(1s)
+  expect tab.texts(css(".news li"))[0] == "The warden repaints the signs for a new raffle."
+
+  // Playing Cider Press for any longer would change the rivals' moves, and so the ticket's way.
+  pause_at(tab, 31)
+  tab.click("Play as Cider Press")
+  pause_at(tab, 30)
+  tab.click("Play as Tombola")
+  pause_at(tab, 2)
+  tab.click("Play as Cider Press")
+  expect wins_of_player(tab) == ["1"]
+
+  expect next_result(tab) == ["You win the raffle!"]
+  expect wins_of_player(tab) == ["2"]
+
+  tab.click("Play as Ices")
+  expect tab.texts(css(".bell b")) == ["You win the raffle!"]
+}
+
+test "taking over the winning stall after the bell doesn't make its win the player's"
+    with test_tabs {
+  set_time_limit(6m)
+  tab = open_fair(number: 6)
+  tab.click("Hurry")
+  wait(13750ms)
+  tab.click("Play as Cider Press")
+  expect tab.texts(css(".bell b")) == ["Cider Press wins the raffle"]
+}
+
 test "taking over the golden ticket's stall just before the bell doesn't win the raffle"
     with test_tabs {
   set_time_limit(6m)
@@ -118,4 +122,35 @@ test "taking over the golden ticket's stall just before the bell doesn't win the
   pause_at(tab, 1)
   tab.click("Play as Pickles")
   expect next_result(tab) == ["Pickles wins the raffle"] and wins_of_player(tab) == ["1"]
+}
+
+test "the stall that's being played at 0:31 wins for the player, who has since left it"
+    with test_tabs {
+  set_time_limit(6m)
+  tab = open_fair()
+  tab.click("Rivals rest")
+  pause_at(tab, 31)
+  tab.click("Play as Puppets")
+  pause_at(tab, 10)
+  tab.click("Play as Ices")
+  expect next_result(tab) == ["You win the raffle!"] and wins_of_player(tab) == [""]
+}
+
+test "a stall that's chosen while paused at 0:30 is too late" with test_tabs {
+  set_time_limit(6m)
+  tab = open_fair()
+  tab.click("Rivals rest")
+  pause_at(tab, 30)
+  tab.click("Play as Puppets")
+  expect next_result(tab) == ["Puppets wins the raffle"]
+}
+
+test "a stall that's too late for one raffle is the entry for the next" with test_tabs {
+  set_time_limit(6m)
+  tab = open_fair(number: 8)
+  tab.click("Rivals rest")
+  pause_at(tab, 20)
+  tab.click("Play as Pickles")
+  expect next_result(tab) == ["Pickles wins the raffle"]
+  expect next_result(tab) == ["You win the raffle!"] and wins_of_player(tab) == ["2"]
 }

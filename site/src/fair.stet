@@ -138,11 +138,7 @@ pub fn Fair.step(edit self) {
   @crowd.step(@open_exits(), @board.wind, edit @rng)
   count_one(edit @steps)
   if @steps % raffle_steps == closing_step { @entry = @board.player }
-  if @steps % raffle_steps == 0 {
-    @entry = none
-    @ring_bell()
-  }
-
+  if @steps % raffle_steps == 0 { @ring_bell(@entry.take()) }
   if @are_rivals_resting { return }
 
   if @steps > raffle_steps and @steps % raffle_steps == warden_delay { @send_warden() }
@@ -171,10 +167,10 @@ pub fn Fair.winner(self) -> Stall? {
   none
 }
 
-fn Fair.ring_bell(edit self) {
+fn Fair.ring_bell(edit self, entry: Stall?) {
   winner = @golden_stall()
   count_one(edit @prizes[winner])
-  @has_player_won = winner == @board.player
+  @has_player_won = entry == winner
   @announce(:won(winner))
 }
 
