@@ -31,13 +31,16 @@ canvas { position: absolute; inset: 0; width: 100%; height: 100%; touch-action: 
 .post-menu .tried { background: #ffce5c26; }
 .post-menu b { margin-inline-start: auto; padding-inline-start: 1rem; font-variant-numeric: tabular-nums; }
 
-.bell {
-  position: absolute; top: 0.6rem; left: 50%; translate: -50%; display: flex; align-items: center; gap: 0.55em;
-  margin: 0; padding: 0.25em 1em; border: 1px solid #ffce5c55; border-radius: 2em; white-space: nowrap; pointer-events: none;
+.bell, .entry {
+  position: absolute; margin: 0; border: 1px solid #ffce5c55; white-space: nowrap; pointer-events: none;
   font-size: clamp(11px, 1.7cqmin, 17px); font-variant-numeric: tabular-nums; color: #fff4dc; background: #0b1219d9;
 }
-.bell :is(b, svg) { color: var(--gold); }
+:is(.bell, .entry) :is(b, svg) { color: var(--gold); }
+.bell { top: 0.6rem; left: 50%; translate: -50%; display: flex; align-items: center; gap: 0.55em; padding: 0.25em 1em; border-radius: 2em; }
 .bell.rung { font: clamp(14px, 2.8cqmin, 28px) var(--font-heading); box-shadow: 0 0 2em #ffce5c66; }
+/* This corner has no names or posts, whichever way the village is turned. */
+.entry { right: 1cqmin; bottom: 1cqmin; padding: 0.2em 0.6em; border-radius: 0.7em; line-height: 1.2; text-align: center; }
+.entry b { display: block; }
 
 .gain { font-size: clamp(13px, 2.5cqmin, 24px); color: #fff; text-shadow: 0 1px 3px #000, 0 0 8px #000; opacity: 0; animation: rise 3.5s ease-out; }
 @keyframes rise { from { translate: 0 1em; } 10%, 70% { opacity: 1; } to { translate: 0 -0.8em; } }
@@ -81,6 +84,7 @@ h2 { margin: 0; font-size: 1.2rem; }
 
 .about { width: min(36rem, 92vw); max-width: none; }
 aside .about p { margin: 0.7rem 0 0; color: #e9e3d5; }
+.about h2 { outline: none; }
 .about :is(b, h2) { color: var(--gold); }
 
 @media (max-height: 820px) {

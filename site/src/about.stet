@@ -1,6 +1,8 @@
 // The dialog that explains the fair.
 import widgets/dialog
 import ./board { ribbon_count }
+import ./fair { closing_seconds }
+import ./words
 
 pub view About() {
   var is_open = false
@@ -8,7 +10,8 @@ pub view About() {
   <button class="link" on.click={@is_open = true}>"How it works"</button>
   if @is_open {
     <dialog.Dialog class="about" aria-label="How it works" on.close={@is_open = false}>
-      <h2>"How it works"</h2>
+      // On a phone the dialog scrolls, and would open at its end if the button had the focus.
+      <h2 tabindex="-1" autofocus>"How it works"</h2>
       <Explanation/>
       <footer>
         <button class="primary" on.click={@is_open = false}>"Back to the fair"</button>
@@ -44,5 +47,10 @@ view Explanation() {
     <b>"The bell decides. "</b>
     "When it rings, the stall that has the golden ticket wins, so your share is your chance. Then "
     "the warden repaints most of the signs that have no ribbon."
+  </p>
+  <p>
+    <b>"Entries close at {words.clock(closing_seconds)}. "</b>
+    "The stall that you're playing then is your entry, and the win is yours if it has the golden "
+    "ticket at the bell. Changing stalls later doesn't change your entry. Each raffle takes a new one."
   </p>
 }

@@ -2,7 +2,7 @@
 import browser
 import widgets/toasts
 import ./board { Board }
-import ./crier { Bell, Gains }
+import ./crier { Bell, Entry, Gains }
 import ./fair { Fair }
 import ./game
 import ./overlay { Overlay }
@@ -34,6 +34,7 @@ view Page() {
         <Overlay/>
         <Gains/>
         <Bell/>
+        <Entry/>
       }
       if game.has_gpu == false { <p class="no-gpu">"This page needs WebGPU."</p> }
     </div>

@@ -1,6 +1,8 @@
-// What the town crier tells the player: the time to the bell, and what has just happened.
+// What the town crier tells the player: the time to the bell, their entry, and what has just
+// happened.
 import icons { Icon }
 import shading { vec2 }
+import ./fair { closing_seconds }
 import ./game
 import ./overlay { Pinned }
 import ./stalls
@@ -20,6 +22,16 @@ pub view Bell() {
     } else {
       <b role="timer">{words.clock(game.seconds_to_bell)}</b>
       <span>"The golden ticket is at {stalls.name(game.golden_stall)}"</span>
+    }
+  </p>
+}
+
+pub view Entry() {
+  <p class="entry">
+    if game.entry is some(stall) {
+      "Your entry is " <b>{stalls.name(stall)}</b>
+    } else {
+      "Entries close " <b>"at {words.clock(closing_seconds)}"</b>
     }
   </p>
 }

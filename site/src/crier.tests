@@ -115,13 +115,23 @@ test "taking over the winning stall after the bell doesn't make its win the play
   expect tab.texts(css(".bell b")) == ["Cider Press wins the raffle"]
 }
 
+fn entry(tab: BrowserTab) -> List<Text> { tab.texts(css(".entry")) }
+
 test "taking over the golden ticket's stall just before the bell doesn't win the raffle"
     with test_tabs {
   set_time_limit(6m)
   tab = open_fair()
+  expect entry(tab) == ["Entries close at 0:30"]
+  pause_at(tab, 31)
+  expect entry(tab) == ["Entries close at 0:30"]
+  pause_at(tab, 30)
+  expect entry(tab) == ["Your entry is Cider Press"]
+
   pause_at(tab, 1)
   tab.click("Play as Pickles")
+  expect entry(tab) == ["Your entry is Cider Press"]
   expect next_result(tab) == ["Pickles wins the raffle"] and wins_of_player(tab) == ["1"]
+  expect entry(tab) == ["Entries close at 0:30"]
 }
 
 test "the stall that's being played at 0:31 wins for the player, who has since left it"
@@ -133,6 +143,7 @@ test "the stall that's being played at 0:31 wins for the player, who has since l
   tab.click("Play as Puppets")
   pause_at(tab, 10)
   tab.click("Play as Ices")
+  expect entry(tab) == ["Your entry is Puppets"]
   expect next_result(tab) == ["You win the raffle!"] and wins_of_player(tab) == [""]
 }
 
@@ -142,6 +153,7 @@ test "a stall that's chosen while paused at 0:30 is too late" with test_tabs {
   tab.click("Rivals rest")
   pause_at(tab, 30)
   tab.click("Play as Puppets")
+  expect entry(tab) == ["Your entry is Cider Press"]
   expect next_result(tab) == ["Puppets wins the raffle"]
 }
 
@@ -153,4 +165,25 @@ test "a stall that's too late for one raffle is the entry for the next" with tes
   tab.click("Play as Pickles")
   expect next_result(tab) == ["Pickles wins the raffle"]
   expect next_result(tab) == ["You win the raffle!"] and wins_of_player(tab) == ["2"]
+}
+
+// Toffee Apples has the longest name. Fiddlers' is nearest to the entry, and a star widens it.
+test "on any screen, the entry is in view and covers no name or signpost" with test_tabs {
+  set_time_limit(6m)
+  tab = open_fair()
+  tab.click("Play as Toffee Apples")
+  pause_at(tab, 30)
+  tab.click("Play as Fiddlers")
+  for (width, height) in [
+    (320, 568), (360, 640), (390, 844), (568, 320), (640, 360), (667, 375), (690, 320), (740, 340),
+    (844, 390), (768, 1024), (1100, 700),
+  ] {
+    tab.resize(width, height)
+    wait(250ms)
+    box = tab.bounding_box(css(".entry", text: "Your entry is Toffee Apples"))
+    expect box.x >= 0.0 and box.x + box.width <= F64(width)
+    expect box.y >= 0.0 and box.y + box.height <= F64(height)
+    expect not tab.bounding_boxes(css(".stall-name, .post, .bell"))
+      .any(other => other.overlaps(box))
+  }
 }

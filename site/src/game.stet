@@ -28,6 +28,7 @@ pub live board = @today.board
 pub live news = @today.news
 pub live seconds_to_bell = @today.seconds_to_bell()
 pub live golden_stall = @today.golden_stall()
+pub live entry = @today.entry
 pub live winner = @today.winner()
 pub live has_player_won = @today.has_player_won
 pub live prizes = @today.prizes

@@ -1,4 +1,4 @@
-import test_tabs { BrowserTab, css, wait }
+import test_tabs { BrowserTab, css, role, wait }
 import ./visitor { hover_on_green, open_fair, press_on_green, touch_green }
 
 fn column(tab: BrowserTab, number: Int) -> List<Text> {
@@ -211,6 +211,14 @@ test "the panel says where the player's share comes from, and how the fair works
 
   tab.click("How it works")
   expect tab.is_visible("You have 5 ribbons.")
+  expect tab.has_text(role(:dialog), "Entries close at 0:30. The stall that you're playing then is")
   tab.click("Back to the fair")
   expect not tab.is_visible("You have 5 ribbons.")
+}
+
+test "on a phone, the explanation opens at its beginning" with test_tabs {
+  set_time_limit(6m)
+  tab = open_fair(width: 360, height: 640)
+  tab.click("How it works")
+  expect tab.bounding_box(css(".about h2")).y > tab.bounding_box(role(:dialog)).y
 }
