@@ -334,3 +334,12 @@ test "without WebGPU, the page says so" with test_tabs {
   wait(1s)
   expect tab.is_visible("This page needs WebGPU.")
 }
+
+test "Hint is disabled without WebGPU, and enabled with it" with test_tabs {
+  set_time_limit(6m)
+  tab = open_blank_tab(browser: "no GPU")
+  tab.visit("/#7")
+  wait(1s)
+  expect tab.is_visible("This page needs WebGPU.") and tab.is_disabled("Hint")
+  expect open_fair().is_enabled("Hint")
+}
