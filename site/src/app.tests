@@ -343,3 +343,24 @@ test "Hint is disabled without WebGPU, and enabled with it" with test_tabs {
   expect tab.is_visible("This page needs WebGPU.") and tab.is_disabled("Hint")
   expect open_fair().is_enabled("Hint")
 }
+
+// While the page waits to hear whether it has a GPU, it shows neither the green nor the notice.
+test "at every moment as the GPU comes and goes, Hint is enabled just when the green is shown"
+    with test_tabs {
+  set_time_limit(6m)
+  tab = open_fair()
+  always(
+    () => tab.is_enabled("Hint") == tab.is_visible(css("#post-0")),
+    () => {
+      for gap in [1s, 5s] {
+        tab.lose_gpu(missing_for: gap)
+        wait(500ms)
+        expect not tab.is_visible(css("#post-0"))
+        wait(gap + 2s)
+        tab.click("Hint")
+        expect tab.is_visible(css(".post-menu .tried"))
+        tab.press("escape")
+      }
+    },
+  )
+}
