@@ -30,7 +30,7 @@ view Page() {
         // A mouse's menu hides the release from the page. A finger sends this just by holding on.
         on.contextmenu={if not event.touch { game.let_go(event) }}
       ></canvas>
-      if game.has_gpu == true {
+      if game.is_green_shown {
         <Overlay/>
         <Gains/>
         <Bell/>

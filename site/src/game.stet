@@ -23,6 +23,8 @@ var holds = Hands()
 var touch: Touch? = none
 var screen: HTMLCanvasElement? = none
 
+pub live is_green_shown = @has_gpu == true
+
 // The fair changes at every step, so the views read these parts of it, which change less often.
 pub live board = @today.board
 pub live news = @today.news
@@ -174,7 +176,7 @@ task count_heaps {
 }
 
 task play {
-  run while @has_gpu == true and @screen is some(canvas)
+  run while @is_green_shown and @screen is some(canvas)
 
   // Starting part of the way through a step keeps a frame's jitter from skipping one.
   var picture = Scene(@today), steps_due = 0.25

@@ -49,7 +49,9 @@ view YourStall() {
           <span class.used={k >= @spare}><Icon name={icons.ribbon}/></span>
         }
       </span>
-      <button class="small end" on.click={game.give_hint()}>"Hint"</button>
+      <button class="small end" disabled={not game.is_green_shown} on.click={game.give_hint()}>
+        "Hint"
+      </button>
       <button class="small" disabled={@spare == ribbon_count} on.click={game.untie_all()}>
         "Untie all"
       </button>
