@@ -84,6 +84,19 @@ test "the player turns a sign, gets what its menu promised, and can untie it" wi
   expect tab.is_visible("Due 1,438 tickets in the long run")
 }
 
+// Whether the open menu's three figures end at the same place, to within half a pixel.
+fn are_figures_in_line(tab: BrowserTab) -> Bool {
+  ends = tab.bounding_boxes(css(".post-menu b")).map(box => box.x + box.width)
+  ends.size == 3 and ends.all(end => (end - ends[0]).abs() < 0.5)
+}
+
+test "in a signpost's menu, keep lines up with the figures" with test_tabs {
+  set_time_limit(6m)
+  tab = open_fair()
+  tab.click("Signpost between Puppets and Tombola")
+  expect are_figures_in_line(tab)
+}
+
 test "ribbons last through every other control, the rivals and the warden" with test_tabs {
   set_time_limit(6m)
   tab = open_fair()
