@@ -97,6 +97,24 @@ test "in a signpost's menu, keep lines up with the figures" with test_tabs {
   expect are_figures_in_line(tab)
 }
 
+// This fair has posts that point each way, and bare ones.
+test "the figures line up in every post's menu, with a ribbon or without, on a phone too"
+    with test_tabs {
+  set_time_limit(6m)
+  tab = open_fair()
+  tab.click("Pause")
+  point_sign(tab, "Puppets and Tombola", "No sign")
+  for (width, height) in [(1100, 700), (360, 640)] {
+    tab.resize(width, height)
+    wait(250ms)
+    for id in 0..village.path_count {
+      tab.click(words.post(id))
+      expect are_figures_in_line(tab)
+      tab.press("escape")
+    }
+  }
+}
+
 test "ribbons last through every other control, the rivals and the warden" with test_tabs {
   set_time_limit(6m)
   tab = open_fair()
