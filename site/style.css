@@ -29,7 +29,9 @@ canvas { position: absolute; inset: 0; width: 100%; height: 100%; touch-action: 
 .post-menu { width: max-content; background: #0b1219ee; }
 .post-menu p { margin: 0; padding: 0.3rem 0.6rem; font-size: 0.85em; text-align: end; }
 .post-menu .tried { background: #ffce5c26; }
-.post-menu b { margin-inline-start: auto; padding-inline-start: 1rem; font-variant-numeric: tabular-nums; }
+/* The current choice's tick follows its label, so that every figure ends its row. */
+.post-menu [aria-checked=true]::after { margin-inline-start: 0; }
+.post-menu b { order: 1; margin-inline-start: auto; padding-inline-start: 1rem; font-variant-numeric: tabular-nums; }
 
 .bell, .entry {
   position: absolute; margin: 0; border: 1px solid #ffce5c55; white-space: nowrap; pointer-events: none;
