@@ -1,11 +1,12 @@
 // The fair as time passes: the tickets wander, the rivals take turns, and now and then a bell ends
-// the raffle. There's no drawing here.
+// the raffle. There are no graphics here.
 import random { Rng }
 import ./board { Board, is_lawful_turn, keeps_ribbons }
 import ./circles { Circle }
 import ./crowd { Crowd, TicketId, batch_size, is_due_move, round_steps }
+import ./drawing { Drawing }
 import ./rivals { Move, is_pass_or_one_move }
-import ./village { Amounts, Exits, Signs, Stall, Way, path_count, stall_count }
+import ./village { Amounts, Exits, PathId, Signs, Stall, Way, path_count, stall_count }
 
 // This leaves guards only on counts, such as that of the steps.
 must only panic explicitly
@@ -30,12 +31,12 @@ pub const golden_ticket: TicketId = 100 * batch_size
 
 const most_news = 6
 
-pub type Event = moved(Move) | circle_closed(Circle) | won(Stall) | repainted
+pub type Event = moved(Move) | circle_closed(Circle) | won(Stall) | repainted | drawing_put_back
 pub data News { key id: Int, step: Size, event: Event }
 
 // `gust` is a stall whose tickets are all being blown away. `news` has the latest first.
 // `entry` is the stall that the player had when entries closed, and is none while they're open.
-// `has_player_won` is about the latest bell.
+// `has_player_won` is about the latest bell. `drawn_signs` is none unless the fair was drawn.
 pub type Fair {
   pub board: Board,
   pub gust: Stall? = none,
@@ -46,6 +47,7 @@ pub type Fair {
   pub readonly has_player_won: Bool = false,
   pub readonly news: List<News> = [],
   pub readonly steps: Size = 0,
+  pub readonly drawn_signs: Signs?,
   news_count: Size = 0,
   next_rival: Stall = 0,
   next_turn_at: Int = pause_after_move,
@@ -56,24 +58,52 @@ pub type Fair {
   // The bell always finds an entry, and it's never left over from the raffle before.
   claim (@entry is none) == (@steps % raffle_steps < closing_step)
 
-// The player starts with the stall that has most to gain, and tickets are already in the air.
+// The player starts with the stall that has most to gain.
 pub fn Fair.new(seed: Int) -> Fair {
   claim every share in result.board.shares { share >= result.board.shares[result.board.player] }
+  claim is_just_opened(result) and result.drawn_signs is none
 
   var rng = random.new(seed), signs: Signs = [Way.bare; path_count]
   for edit way in signs { way = random_way(edit rng) }
 
-  var board = Board(signs, 0, 15), crowd = Crowd()
+  var board = Board(signs, 0, 15)
   least = board.shares.min() else panic("there are stalls")
   board.choose(board.shares.find(least) else panic("some stall has the least"))
-  exits = village.exits(signs)
+  open(board, none, rng)
+}
+
+// Its luck comes from the drawing alone, so it runs the same way for everyone.
+pub fn Fair.drawn(drawing: Drawing) -> Fair {
+  claim result.board.signs == drawing.signs and result.drawn_signs == drawing.signs
+  claim result.board.wind == drawing.wind and result.board.player == drawing.player
+  claim result.are_rivals_resting == drawing.are_rivals_resting and is_just_opened(result)
+
+  board = Board(drawing.signs, drawing.player, drawing.wind)
+  var fair = open(board, drawing.signs, random.new(drawing.number()))
+  fair.are_rivals_resting = drawing.are_rivals_resting
+  fair
+}
+
+// It has all its ribbons, a full clock, and no wins, news or gust.
+pub spec fn is_just_opened(fair: Fair) -> Bool {
+  fair.board.ribbons.size == 0
+    and fair.steps == 0
+    and fair.prizes.all(wins => wins == 0)
+    and fair.news.is_empty()
+    and fair.gust is none
+}
+
+// The tickets are dealt and wander for a round, so that some are already in the air.
+fn open(take board: Board, drawn_signs: Signs?, take rng: Rng) -> Fair {
+  var crowd = Crowd()
+  exits = village.exits(board.signs)
   for done in 0..round_steps {
     invariant crowd.turn == done % round_steps
 
     crowd.step(exits, board.wind, edit rng)
   }
 
-  Fair { board, crowd, prizes: List.filled(stall_count, 0), rng }
+  Fair { board, crowd, prizes: List.filled(stall_count, 0), drawn_signs, rng }
 }
 
 fn random_way(edit rng: Rng) -> Way {
@@ -100,6 +130,14 @@ pub fn Fair.step(edit self) {
   }
 
   claim if @are_rivals_resting { identical(@board, old @board) }
+
+  // In a drawn fair, the warden leaves the drawing's sign on every post that has no ribbon.
+  claim @drawn_signs == old @drawn_signs
+  claim if @steps > raffle_steps and @steps % raffle_steps == warden_delay {
+    if @drawn_signs is some(drawn) and not @are_rivals_resting {
+      every id: PathId { @board.ribbons.has(id) or @board.signs[id] == drawn[id] }
+    }
+  }
 
   // A ticket that sets off follows a sign out of its stall, unless it's blown. In a gust it is.
   claim every id, ticket in @crowd.tickets {
@@ -175,13 +213,20 @@ fn Fair.ring_bell(edit self, entry: Stall?) {
 }
 
 // Left alone, the rivals would soon run out of moves. So most of the posts are repainted for each
-// new raffle.
+// new raffle, or in a drawn fair are put back as they were drawn.
 fn Fair.send_warden(edit self) {
-  for id in 0..path_count {
-    if @rng.below(4) > 0 { @board.repaint(id, random_way(edit @rng)) }
+  if @drawn_signs is some(drawn) {
+    for id in 0..path_count { @board.repaint(id, drawn[id]) }
+
+    @announce(:drawing_put_back)
+  } else {
+    for id in 0..path_count {
+      if @rng.below(4) > 0 { @board.repaint(id, random_way(edit @rng)) }
+    }
+
+    @announce(:repainted)
   }
 
-  @announce(:repainted)
   @next_turn_at = @steps + pause_after_move
 }
 

@@ -1,3 +1,5 @@
+import ./helpers { farm, post_for }
+
 fn run_for(edit fair: Fair, steps: Int) {
   for _ in 0..steps { fair.step() }
 }
@@ -168,4 +170,51 @@ test "the wind takes its share at each stall, and a gust adds to that only where
       }
     }
   }
+}
+
+test "a drawn fair opens as it was drawn, though the player's stall isn't last" {
+  fair = Fair.drawn(farm(4, are_rivals_resting: true))
+  expect fair.board == Board(farm(4).signs, 4, 20) and fair.board.shares[4] == 8500
+  expect fair.are_rivals_resting and not Fair.drawn(farm(4)).are_rivals_resting
+  expect fair.seconds_to_bell() == 67 and fair.prizes.sum() == 0
+
+  // Dealt evenly, one round's wandering hasn't yet filled the circle.
+  expect 8000 < fair.crowd.heaps[8] < 20_000
+}
+
+// Ices' move from Coconut Shy to Puppets, and Hook-a-Duck's to Fortunes, would each pay 217 on the
+// farm. Once Coconut Shy is a dead end, they pay nothing.
+test "on the farm, once Tombola points to Coconut Shy, no rival has a move that pays" {
+  var fair = Fair.drawn(farm(4))
+  (id, way) = post_for(8, 4)
+  fair.board.tie(id, way)
+  for rival in 0..stall_count { expect rivals.take_turn(edit fair.board, rival) is none }
+}
+
+test "after each bell of a drawn fair, the warden puts back every post that has no ribbon" {
+  set_time_limit(120s)
+  var fair = Fair.drawn(farm(4))
+  (id, way) = post_for(8, 4)
+  tied = village.with_way(farm(4).signs, id, way)
+  run_for(edit fair, warden_delay)
+  for _ in 0..2 {
+    run_for(edit fair, raffle_steps - 1)
+    fair.board.tie(id, way)
+    expect fair.board.signs != tied
+    fair.step()
+    expect fair.board.signs == tied and fair.news[0].event == :drawing_put_back
+
+    fair.board.untie(id)
+    expect fair.board.signs == farm(4).signs
+  }
+}
+
+test "while a drawn fair's rivals rest, the warden stays away" {
+  var fair = Fair.drawn(farm(4))
+  run_for(edit fair, raffle_steps)
+  altered = fair.board.signs
+  fair.are_rivals_resting = true
+  run_for(edit fair, 2 * warden_delay)
+  expect fair.board.signs == altered and altered != farm(4).signs
+  expect not fair.news.any(news => news.event == :drawing_put_back)
 }

@@ -44,6 +44,7 @@ pub fn event(what: Event) -> Text {
     :circle_closed(members) => "{listed(members)} close a circle. Only the wind gets out."
     :won(winner) => "The bell! {name(winner)} holds the golden ticket."
     :repainted => "The warden repaints the signs for a new raffle."
+    :drawing_put_back => "The warden puts the drawing back."
   }
 }
 
