@@ -71,9 +71,9 @@ h2 { margin: 0; font-size: 1.2rem; }
 
 .ledger * { --row-background: transparent; }
 .ledger table { width: 100%; min-width: 0; font-variant-numeric: tabular-nums; }
-.ledger :is(td, th) { height: auto; padding: 0.14rem 0.5rem; white-space: nowrap; border-color: #ffffff0d; }
+.ledger :is(td, th) { height: auto; padding: 0.14rem 6px; white-space: nowrap; border-color: #ffffff0d; }
 .ledger tr:has(.mine) td { color: var(--gold); background: #ffce5c14; }
-.totals { padding: 0.3rem 0.5rem 0; font-size: 0.85em; text-align: end; }
+.totals { padding: 0.3rem 6px 0; font-size: 0.85em; text-align: end; }
 
 .controls { display: grid; gap: 0.5rem; }
 .wind { display: flex; align-items: center; }
@@ -102,4 +102,9 @@ aside .about p { margin: 0.7rem 0 0; color: #e9e3d5; }
   .green { height: min(72svh, 130vw); }
   canvas { touch-action: pan-y; }
   aside { border: 0; }
+}
+
+/* On the narrowest phones, the table needs the panel's margins to fit 100,000 and a heading's arrow. */
+@media (max-width: 359px) {
+  .ledger { margin-inline: -0.8rem; }
 }

@@ -19,10 +19,10 @@ pub view Ledger() {
   })
 
   live columns = [
-    data_table.column("name", "Stall", width: 122),
+    data_table.column("name", "Stall", width: 116),
     data_table.column("heap", "Heap", numeric: true),
     data_table.column("ring", "Ring", numeric: true),
-    data_table.column("prizes", "Wins", width: 66, numeric: true),
+    data_table.column("prizes", "Wins", width: 62, numeric: true),
   ]
 
   live table = data_table.table(

@@ -222,3 +222,17 @@ test "on a phone, the explanation opens at its beginning" with test_tabs {
   tab.click("How it works")
   expect tab.bounding_box(css(".about h2")).y > tab.bounding_box(role(:dialog)).y
 }
+
+// A heading is widest when the table is sorted by it. A tall window has larger type.
+test "at 320 pixels across, the table's figures and headings are whole" with test_tabs {
+  set_time_limit(6m)
+  tab = open_fair()
+  tab.click("Pause")
+  for (width, height) in [(320, 568), (320, 900), (360, 640), (1100, 900)] {
+    tab.resize(width, height)
+    for heading in ["Stall", "Heap", "Ring", "Wins"] {
+      tab.click(heading)
+      expect not tab.overflows_horizontally(css(".ledger *:not(.sr-only), html"))
+    }
+  }
+}
