@@ -73,7 +73,9 @@ h2 { margin: 0; font-size: 1.2rem; }
 .ledger table { width: 100%; min-width: 0; font-variant-numeric: tabular-nums; }
 .ledger :is(td, th) { height: auto; padding: 0.14rem 6px; white-space: nowrap; border-color: #ffffff0d; }
 .ledger tr:has(.mine) td { color: var(--gold); background: #ffce5c14; }
-.totals { padding: 0.3rem 6px 0; font-size: 0.85em; text-align: end; }
+.totals, .out-of-place { padding-inline: 6px; font-size: 0.85em; text-align: end; }
+.totals { padding-top: 0.3rem; }
+.out-of-place { font-variant-numeric: tabular-nums; }
 
 .controls { display: grid; gap: 0.5rem; }
 .wind { display: flex; align-items: center; }

@@ -3,6 +3,7 @@ import fields
 import extra/data_table
 import ./game
 import ./overlay { Dot }
+import ./settling
 import ./stalls
 import ./village { Stall, stall_count }
 
@@ -49,6 +50,9 @@ pub view Ledger() {
     <p class="totals muted">
       "{@entries.sum(entry => entry.heap).with_commas()} in the heaps, and "
       "{@entries.sum(entry => entry.ring).with_commas()} in the rings"
+    </p>
+    <p class="out-of-place">
+      "{settling.out_of_place(game.counted_heaps, game.board.shares).with_commas()} out of place"
     </p>
   </section>
 }

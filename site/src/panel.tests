@@ -19,6 +19,19 @@ test "the ledger ranks the stalls by their rings, and both of its columns add up
   expect tab.is_visible("100,000 in the heaps, and 100,000 in the rings")
 }
 
+test "the line under the table counts the tickets that are over their rings" with test_tabs {
+  set_time_limit(6m)
+  tab = open_fair()
+  tab.click("Pause")
+  wait(250ms)
+  for wind in ["15", "60"] {
+    tab.type("Wind", wind)
+    (heaps, rings) = (figures(tab, 2), figures(tab, 3))
+    gaps = List.filled_by(12, row => (heaps[row] - rings[row]).abs())
+    expect tab.texts(css(".out-of-place")) == ["{(gaps.sum() / 2).with_commas()} out of place"]
+  }
+}
+
 // Plays as a stall, and reads its place and its ring.
 fn standing_of(tab: BrowserTab, name: Str) -> List<Text> {
   tab.click("Play as {name}")
