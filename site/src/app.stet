@@ -12,7 +12,7 @@ import ./panel { Panel }
 // warden, and only opening a fair makes a new board.
 claim never uses Board.consider except [Fair.step]
 claim never uses Board.repaint except [Fair.step]
-claim never uses Board.new except [Fair.new]
+claim never uses Board.new except [Fair.new, Fair.drawn]
 
 view Page() {
   // A key's release is heard here, since the name that it was pressed on goes if the GPU does.

@@ -4,10 +4,10 @@ import gpu
 import graphics
 import shading { Vec2, vec2 }
 import widgets/toasts
-import ./address
+import ./address { Opening }
 import ./advice
 import ./breeze { Touch }
-import ./fair { Fair, steps_per_second }
+import ./fair { steps_per_second }
 import ./hands { Hand, Hands }
 import ./layout { Layout }
 import ./scene { Scene }
@@ -16,7 +16,8 @@ import ./village { Amounts, PathId, Stall, Way, Wind }
 // A hidden tab gets no frames, and the fair waits for it to come back.
 const longest_frame_seconds = 0.25
 
-var today = Fair(fair_number() else Random.below(1_000_000))
+var opening: Opening = address.opening_at(Window.address()) else :numbered(Random.below(1_000_000))
+var today = @opening.fair()
 pub var plan = Layout(1.3)
 pub var has_gpu: Bool? = none
 var holds = Hands()
@@ -62,13 +63,16 @@ fn shares_if_tried() -> Amounts? {
   if way == @board.signs[id] { none } else { @board.shares_if(id, way) }
 }
 
-fn fair_number() -> Int? { address.fair_number(Window.address()) }
-
-// A browser doesn't load the page again when only the fair's number changes.
+// A browser doesn't load the page again when only what follows the `#` changes. It sends this event
+// even if the link that's typed is the one that was there, when it sends no "hashchange".
 task follow_address {
   loop {
-    await Window.wait_for(["hashchange"])
-    if fair_number() is not none { Nav.reload() }
+    if address.is_refused(Window.address()) {
+      toasts.show("That link doesn't open a fair.", kind: :error, duration: 10s)
+    }
+
+    await Window.wait_for(["popstate"])
+    if address.opening_at(Window.address()) is not none { Nav.reload() }
   }
 }
 

@@ -5,11 +5,15 @@ import ./village { Stall }
 
 // Drawing is slow without a real GPU, so it's off except when a test looks.
 pub fn open_fair(width: Int = 1100, height: Int = 700, number: Int = 7) -> BrowserTab {
+  open_address("/#{number}", width: width, height: height)
+}
+
+pub fn open_address(address: Str, width: Int = 1100, height: Int = 700) -> BrowserTab {
   tab = open_blank_tab()
   tab.add_gpu()
   tab.resize(width, height)
   tab.set_frame_rate(4)
-  tab.visit("/#{number}")
+  tab.visit(address)
   tab.set_gpu_drawing(false)
   wait(250ms)
   tab
@@ -89,3 +93,8 @@ pub fn sign_between(tab: BrowserTab, between: Str) -> Text {
   tab.press("escape")
   checked
 }
+
+pub fn ribbons_left(tab: BrowserTab) -> Text? { tab.attribute(css(".ribbons"), "aria-label") }
+
+// The player's stall, its place and what it's due.
+pub fn standing(tab: BrowserTab) -> List<Text> { tab.texts(css(".yours h2, .place, .due")) }
