@@ -54,7 +54,8 @@ aside {
 }
 aside > * { flex: none; }
 aside p { margin: 0; }
-aside header { display: block; }
+aside header { display: flow-root; }
+aside header > .row { --gap: 0.4rem; float: inline-end; margin-top: 0.15rem; }
 aside header > p { display: inline; color: #a9b1b8; line-height: 1.4; }
 aside header strong { color: #e9e3d5; }
 h1 { margin: 0 0 0.3rem; font-size: 1.6rem; color: var(--gold); }

@@ -21,6 +21,18 @@ pub fn opening_at(address: Str) -> Opening? {
   :drawn(try drawing.from_link(try address.cut('#').1))
 }
 
+// The same address, but for a fair that opens like this.
+pub fn with_opening(address: Str, opening: Opening) -> Text {
+  claim opening_at(result) == opening
+
+  ending = match opening {
+    :numbered(number) => "{number}"
+    :drawn(drawn) => drawn.link()
+  }
+
+  "{address.cut('#').0}#{ending}"
+}
+
 // It has text after its `#`, which opens no fair.
 pub fn is_refused(address: Str) -> Bool {
   address.cut('#').1 is some(text) and not text.is_empty() and opening_at(address) is none

@@ -26,3 +26,9 @@ test "the farm's link is refused if it's cut short or has a character wrong" {
     expect is_refused("/#{copied}") and opening_at("/#{copied}") is none
   }
 }
+
+expect with_opening("https://fair.test/a?b#hello", :numbered(7)) == "https://fair.test/a?b#7"
+
+test "the address that's made for a fair opens that fair" (address: Text, opening: Opening) {
+  expect opening_at(with_opening(address, opening)) == opening
+}

@@ -2,11 +2,14 @@
 import browser
 import widgets/toasts
 import ./board { Board }
+import ./copier { BrowserCopier, Copier }
 import ./crier { Bell, Entry, Gains }
 import ./fair { Fair }
 import ./game
 import ./overlay { Overlay }
 import ./panel { Panel }
+
+with Copier = BrowserCopier {}
 
 // No handler or task goes around the fair's rules. Only a step of the fair plays for a rival or the
 // warden, and only opening a fair makes a new board.

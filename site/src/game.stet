@@ -7,6 +7,7 @@ import widgets/toasts
 import ./address { Opening }
 import ./advice
 import ./breeze { Touch }
+import ./copier { Copier }
 import ./fair { steps_per_second }
 import ./hands { Hand, Hands }
 import ./layout { Layout }
@@ -73,6 +74,17 @@ task follow_address {
 
     await Window.wait_for(["popstate"])
     if address.opening_at(Window.address()) is not none { Nav.reload() }
+  }
+}
+
+// What's in the address may be no link, or one that was refused.
+pub action copy_link() {
+  skip if running
+
+  if await Copier.write(address.with_opening(window.location.href, @opening)) is :copied {
+    toasts.show("The link is copied.", kind: :success)
+  } else {
+    toasts.show("The link couldn't be copied.", kind: :error)
   }
 }
 

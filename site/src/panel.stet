@@ -20,6 +20,9 @@ pub view Panel() {
         <strong>"Press a signpost"</strong>" to lift your stall. "
       </p>
       <About/>
+      <div class="row">
+        <button class="small" on.click={game.copy_link()}>"Copy link"</button>
+      </div>
     </header>
     <YourStall/>
     <Ledger/>

@@ -2,6 +2,7 @@
 import test_tabs { BrowserTab, TestColor, css, open_blank_tab, wait }
 import ./layout { Layout }
 import ./village { Stall }
+import ./words
 
 // Drawing is slow without a real GPU, so it's off except when a test looks.
 pub fn open_fair(width: Int = 1100, height: Int = 700, number: Int = 7) -> BrowserTab {
@@ -98,3 +99,11 @@ pub fn ribbons_left(tab: BrowserTab) -> Text? { tab.attribute(css(".ribbons"), "
 
 // The player's stall, its place and what it's due.
 pub fn standing(tab: BrowserTab) -> List<Text> { tab.texts(css(".yours h2, .place, .due")) }
+
+// Every sign, by what its post's menu says.
+pub fn signs_shown(tab: BrowserTab) -> List<Text> {
+  List.filled_by(village.path_count, id => words.post(id).replace("Signpost between ", ""))
+    .map(between => sign_between(tab, between))
+    .filter(sign => sign != "No sign")
+    .sorted()
+}
