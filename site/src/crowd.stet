@@ -101,6 +101,13 @@ fn choose_flight(stall: Stall, exits: [Stall], wind: Wind, edit rng: Rng) -> Tic
   Ticket { stall, bound_for: exits[rng.below(exits.size)] }
 }
 
+// Puts every ticket to rest at one stall, until its batch's next turn.
+pub fn Crowd.tip_all(edit self, stall: Stall) {
+  @tickets = List.filled(ticket_count, Ticket { stall, bound_for: stall })
+  @heaps = List.filled(stall_count, 0)
+  @heaps[stall] = ticket_count
+}
+
 // How many steps ago a ticket last set off.
 pub fn Crowd.age_of(self, id: TicketId) -> Batch {
   (@turn + round_steps - id / batch_size) % round_steps

@@ -183,12 +183,7 @@ pub fn Fair.step(edit self) {
   if @steps >= @next_turn_at { @give_rival_a_turn() }
 }
 
-// In a gust, no ticket gets to read the signs.
-fn Fair.open_exits(self) -> Exits {
-  var exits = village.exits(@board.signs)
-  if @gust is some(stall) { exits[stall] = [] }
-  exits
-}
+fn Fair.open_exits(self) -> Exits { village.open_exits(@board.signs, @gust) }
 
 pub fn Fair.golden_stall(self) -> Stall { @crowd.tickets[golden_ticket].stall }
 

@@ -69,6 +69,13 @@ pub fn exits(signs: Signs) -> Exits {
   List.filled_by(stall_count, stall => exits_from(signs, stall))
 }
 
+// In a gust, no ticket gets to read the signs.
+pub fn open_exits(signs: Signs, gust: Stall?) -> Exits {
+  var open = exits(signs)
+  if gust is some(stall) { open[stall] = [] }
+  open
+}
+
 pub fn with_way(take signs: Signs, id: PathId, way: Way) -> Signs {
   signs[id] = way
   signs
