@@ -4,6 +4,7 @@ import widgets/toasts
 import ./board { Board }
 import ./copier { BrowserCopier, Copier }
 import ./crier { Bell, Entry, Gains }
+import ./easel
 import ./fair { Fair }
 import ./game
 import ./overlay { Overlay }
@@ -12,10 +13,10 @@ import ./panel { Panel }
 with Copier = BrowserCopier {}
 
 // No handler or task goes around the fair's rules. Only a step of the fair plays for a rival or the
-// warden, and only opening a fair makes a new board.
+// warden, and only opening a fair, or the drawing board, makes a new board.
 claim never uses Board.consider except [Fair.step]
 claim never uses Board.repaint except [Fair.step]
-claim never uses Board.new except [Fair.new, Fair.drawn]
+claim never uses Board.new except [Fair.new, Fair.drawn, easel.without_ribbons]
 
 view Page() {
   // A key's release is heard here, since the name that it was pressed on goes if the GPU does.

@@ -1,8 +1,11 @@
 // The clipboard, behind a port of our own so that a test can have the browser refuse.
 
-pub port Copier { write(text: Str) within 1m -> copied | refused }
+pub port Copier {
+  write(text: Str) within 1m -> copied | refused
+}
 
 pub data BrowserCopier {}
+
 pub BrowserCopier is Copier {
   fn write(self, text: Str) -> Copier.write {
     if await Clipboard.write(text) { :copied } else { :refused }

@@ -4,7 +4,7 @@ import gpu
 import graphics
 import shading { Vec2, vec2 }
 import widgets/toasts
-import ./address { Opening }
+import ./address
 import ./advice
 import ./breeze { Touch }
 import ./copier { Copier }
@@ -12,13 +12,13 @@ import ./fair { steps_per_second }
 import ./hands { Hand, Hands }
 import ./layout { Layout }
 import ./scene { Scene }
+import ./session { Pace, Session }
 import ./village { Amounts, PathId, Stall, Way, Wind }
 
 // A hidden tab gets no frames, and the fair waits for it to come back.
 const longest_frame_seconds = 0.25
 
-var opening: Opening = address.opening_at(Window.address()) else :numbered(Random.below(1_000_000))
-var today = @opening.fair()
+var today = Session(address.opening_at(Window.address()) else :numbered(Random.below(1_000_000)))
 pub var plan = Layout(1.3)
 pub var has_gpu: Bool? = none
 var holds = Hands()
@@ -28,27 +28,20 @@ var screen: HTMLCanvasElement? = none
 pub live is_green_shown = @has_gpu == true
 
 // The fair changes at every step, so the views read these parts of it, which change less often.
-pub live board = @today.board
-pub live news = @today.news
-pub live seconds_to_bell = @today.seconds_to_bell()
-pub live golden_stall = @today.golden_stall()
-pub live entry = @today.entry
-pub live winner = @today.winner()
-pub live has_player_won = @today.has_player_won
-pub live prizes = @today.prizes
-pub live are_rivals_resting = @today.are_rivals_resting
+pub live board = @today.board()
+pub live news = @today.fair.news
+pub live seconds_to_bell = @today.fair.seconds_to_bell()
+pub live golden_stall = @today.fair.golden_stall()
+pub live entry = @today.fair.entry
+pub live winner = @today.fair.winner()
+pub live has_player_won = @today.fair.has_player_won
+pub live prizes = @today.fair.prizes
+pub live are_rivals_resting = @today.are_rivals_resting()
+pub live pace = @today.pace()
 
 // Numbers that changed at every step couldn't be read, so the heaps are counted a few times a
 // second.
-pub var counted_heaps = @today.crowd.heaps
-
-pub table Pace | label: Str | speed: F64 {
-  paused       | "Pause"    | 0.0
-  stroll       | "Stroll"   | 1.0
-  hurry        | "Hurry"    | 5.0
-}
-
-pub var pace = Pace.stroll
+pub var counted_heaps = @today.crowd().heaps
 
 // The post whose menu is open, and the way that the player is thinking of pointing it.
 pub var open_post: PathId? = none
@@ -81,7 +74,7 @@ task follow_address {
 pub action copy_link() {
   skip if running
 
-  if await Copier.write(address.with_opening(window.location.href, @opening)) is :copied {
+  if await Copier.write(address.with_opening(window.location.href, @today.opening)) is :copied {
     toasts.show("The link is copied.", kind: :success)
   } else {
     toasts.show("The link couldn't be copied.", kind: :error)
@@ -99,14 +92,14 @@ pub fn press(event: PointerEvent) {
 pub fn move_pointer(event: PointerEvent) {
   @holds.move(hand_of(event), heap_under(event))
   @touch = Touch { at: place_under(event), is_pressed: @holds.is_down(hand_of(event)) }
-  @today.gust = @holds.gust()
+  @today.set_gust(@holds.gust())
 }
 
 // A key holds a heap at its middle.
 pub fn hold_by_key(stall: Stall) {
   @holds.press(:keyboard, stall)
   @touch = Touch { at: @plan.place(stall), is_pressed: true }
-  @today.gust = @holds.gust()
+  @today.set_gust(@holds.gust())
 }
 
 pub fn let_go(event: PointerEvent) { release(hand_of(event)) }
@@ -118,15 +111,20 @@ pub fn let_go_of_key() {
 fn release(hand: Hand) {
   @holds.release(hand)
   @touch = none
-  @today.gust = @holds.gust()
+  @today.set_gust(@holds.gust())
 }
 
 // The page isn't told of a release that comes while another window or tab is in front.
 task let_go_on_leaving {
   loop {
     await Window.wait_for(["blur", "visibilitychange"])
-    (@holds, @touch, @today.gust) = (Hands(), none, none)
+    let_go_of_all()
   }
+}
+
+fn let_go_of_all() {
+  (@holds, @touch) = (Hands(), none)
+  @today.set_gust(none)
 }
 
 fn hand_of(event: PointerEvent) -> Hand {
@@ -139,16 +137,16 @@ fn place_under(event: PointerEvent) -> Vec2 {
 }
 
 fn heap_under(event: PointerEvent) -> Stall? {
-  @plan.stall_at(place_under(event), @today.crowd.heaps)
+  @plan.stall_at(place_under(event), @today.crowd().heaps)
 }
 
-pub fn choose(stall: Stall) { @today.board.choose(stall) }
+pub fn choose(stall: Stall) { @today.choose(stall) }
 
-pub fn set_pace(chosen: Pace) { @pace = chosen }
+pub fn set_pace(chosen: Pace) { @today.set_pace(chosen) }
 
-pub fn set_wind(wind: Wind) { @today.board.set_wind(wind) }
+pub fn set_wind(wind: Wind) { @today.set_wind(wind) }
 
-pub fn rest_rivals(should_rest: Bool) { @today.are_rivals_resting = should_rest }
+pub fn rest_rivals(should_rest: Bool) { @today.rest_rivals(should_rest) }
 
 pub fn open(id: PathId) { (@open_post, @tried_way, @hinted_way) = (id, none, none) }
 
@@ -156,12 +154,12 @@ pub fn close_post() { @open_post = none }
 
 pub fn try_out(way: Way) { @tried_way = way }
 
-pub fn tie(id: PathId, way: Way) { @today.board.tie(id, way) }
+pub fn point(id: PathId, way: Way) { @today.point(id, way) }
 
-pub fn untie(id: PathId) { @today.board.untie(id) }
+pub fn untie(id: PathId) { @today.untie(id) }
 
 pub fn untie_all() {
-  for id in @today.board.ribbons.keys() { untie(id) }
+  for id in @today.board().ribbons.keys() { untie(id) }
 }
 
 pub fn give_hint() {
@@ -187,7 +185,7 @@ task find_gpu {
 task count_heaps {
   loop {
     await sleep(250ms)
-    @counted_heaps = @today.crowd.heaps
+    @counted_heaps = @today.crowd().heaps
   }
 }
 

@@ -5,10 +5,11 @@ import graphics { RenderPass }
 import math { pi }
 import shading { Quad, Rgba, Vec2, abs, direction, exp, rgb, saturate, sin, vec2 }
 import ./crowd { flight_steps }
-import ./fair { Fair, golden_ticket }
+import ./fair { golden_ticket }
 import ./flights { Flight }
 import ./paint { Paint, to_box }
 import ./piles { Pile }
+import ./session { Session }
 import ./sparks { Spark }
 import ./stage { Stage }
 import ./village
@@ -17,10 +18,10 @@ const gold = rgb(1.7, 1.05, 0.15)
 const bronze = rgb(0.12, 0.045, 0.005)
 const trail_length = 30
 
-pub fn draw(edit pass: RenderPass, fair: Fair, piles: [Pile], stage: Stage) {
-  flight = Flight(fair.crowd, golden_ticket, village.exits(fair.board.signs))
+pub fn draw(edit pass: RenderPass, session: Session, piles: [Pile], stage: Stage) {
+  flight = Flight(session.crowd(), golden_ticket, village.exits(session.board().signs))
   (from, to) = (piles[flight.from], piles[flight.to])
-  progress = saturate(F32(fair.crowd.age_of(golden_ticket)) / flight_steps)
+  progress = saturate(F32(session.crowd().age_of(golden_ticket)) / flight_steps)
 
   // The trail is where the ticket has just been, and is drawn in as it lands.
   trail = List.filled_by(trail_length, k => {

@@ -92,7 +92,7 @@ view ChoiceItem(choice: Choice) {
     class.tried={game.tried_way == choice.way}
     autofocus={game.hinted_way == choice.way}
     disabled={not game.board.can_tie(choice.id)}
-    on.click={game.tie(choice.id, choice.way)}
+    on.click={game.point(choice.id, choice.way)}
     on.focus={game.try_out(choice.way)}
     on.pointerenter={game.try_out(choice.way)}
   >

@@ -4,10 +4,11 @@ import ./about { About }
 import ./advice
 import ./board { ribbon_count }
 import ./crier { NewsList }
-import ./game { Pace }
+import ./game
 import ./ledger { Ledger }
 import ./overlay { Dot }
 import ./places
+import ./session { Pace }
 import ./stalls
 import ./words
 

@@ -6,13 +6,14 @@ import graphics { Frame }
 import shading { exp, transparent }
 import ./breeze { Breeze, Touch }
 import ./bunting { Bunting }
-import ./fair { Fair, raffle_steps, steps_per_second }
+import ./fair { raffle_steps, steps_per_second }
 import ./film
 import ./golden
 import ./ground
 import ./layout { Layout }
 import ./piles
 import ./rings { Rings }
+import ./session { Session }
 import ./signposts { Signposts }
 import ./sparks
 import ./stage { Stage }
@@ -29,43 +30,43 @@ pub type Scene {
   breeze: Breeze = Breeze {},
 }
 
-pub fn Scene.new(fair: Fair) -> Scene {
+pub fn Scene.new(session: Session) -> Scene {
   Scene {
-    swarm: Swarm(fair),
-    rings: Rings(fair.board.shares),
-    signposts: Signposts(fair.board),
+    swarm: Swarm(session),
+    rings: Rings(session.board().shares),
+    signposts: Signposts(session.board()),
     bunting: Bunting(),
   }
 }
 
 // `seconds` is real time, so a sign still swings round while the fair is paused.
-pub fn Scene.follow(edit self, fair: Fair, touch: Touch?, seconds: F32) {
+pub fn Scene.follow(edit self, session: Session, touch: Touch?, seconds: F32) {
   amount = 1 - exp(seconds * -6)
-  @swarm.catch_up(fair)
+  @swarm.catch_up(session)
   @breeze.ease(touch, amount)
-  @rings.ease(fair.board.shares, amount)
-  @signposts.ease(fair.board, amount)
-  @bunting.ease(fair.board.signs, amount)
+  @rings.ease(session.board().shares, amount)
+  @signposts.ease(session.board(), amount)
+  @bunting.ease(session.board().signs, amount)
 }
 
 pub fn Scene.draw(
   edit self,
   canvas: HTMLCanvasElement,
-  fair: Fair,
+  session: Session,
   plan: Layout,
   preview: Amounts?,
 ) {
   var frame = Frame.new(canvas)
   stage = Stage {
     plan,
-    time: F32(fair.steps) / steps_per_second,
+    time: F32(session.steps()) / steps_per_second,
     pixel: plan.camera.size.y / F32(frame.height),
     breeze: @breeze,
   }
 
-  all_piles = piles.all(fair.crowd, plan)
+  all_piles = piles.all(session.crowd(), plan)
   heaps = gpu.Buffer.of(all_piles)
-  elapsed = F32(fair.steps % raffle_steps) / raffle_steps
+  elapsed = F32(session.fair.steps % raffle_steps) / raffle_steps
   @swarm.arrange(heaps, stage)
   picture = frame.render_to_texture(frame.width, frame.height, transparent, (edit pass) => {
     pass.camera = plan.camera
@@ -75,10 +76,10 @@ pub fn Scene.draw(
     @rings.draw(edit pass, preview, stage)
     tents.draw(edit pass, heaps, stage)
     @swarm.draw(edit pass, :air, stage)
-    @bunting.draw(edit pass, fair.board.signs, stage)
+    @bunting.draw(edit pass, session.board().signs, stage)
     @signposts.draw(edit pass, stage)
-    golden.draw(edit pass, fair, all_piles, stage)
-    sparks.draw(edit pass, sparks.fireflies(stage) + sparks.fireworks(fair, stage))
+    golden.draw(edit pass, session, all_piles, stage)
+    sparks.draw(edit pass, sparks.fireflies(stage) + sparks.fireworks(session.fair, stage))
   })
 
   film.develop(frame, picture)

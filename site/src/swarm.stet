@@ -3,42 +3,44 @@
 import gpu
 import graphics { RenderPass }
 import ./crowd { Batch, batch_size, round_steps }
-import ./fair { Fair }
 import ./flights { Flake, Flight }
 import ./piles { Pile }
+import ./session { Session }
 import ./stage { Stage }
 import ./village { ticket_count }
 
 // `flights` is in the same order as the crowd's tickets, as of the step `seen` and its `turn`.
 pub type Swarm { flights: gpu.Buffer<Flight>, flakes: gpu.Buffer<Flake>, seen: Int, turn: Batch }
 
-pub fn Swarm.new(fair: Fair) -> Swarm {
+pub fn Swarm.new(session: Session) -> Swarm {
   Swarm {
-    flights: flights_of(fair, 0, ticket_count),
+    flights: flights_of(session, 0, ticket_count),
     flakes: gpu.Buffer.filled(ticket_count, Flake {}),
-    seen: fair.steps,
-    turn: fair.crowd.turn,
+    seen: session.steps(),
+    turn: session.crowd().turn,
   }
 }
 
 // The flights of `count` tickets from `first` on, going round to the start if need be.
-fn flights_of(fair: Fair, first: Int, count: Size) -> gpu.Buffer<Flight> {
-  exits = village.exits(fair.board.signs)
-  gpu.Buffer.of(List.filled_by(count, k => Flight(fair.crowd, (first + k) % ticket_count, exits)))
+fn flights_of(session: Session, first: Int, count: Size) -> gpu.Buffer<Flight> {
+  exits = village.exits(session.board().signs)
+  gpu.Buffer.of(
+    List.filled_by(count, k => Flight(session.crowd(), (first + k) % ticket_count, exits))
+  )
 }
 
-pub fn Swarm.catch_up(edit self, fair: Fair) {
-  count = min(fair.steps - @seen, round_steps) * batch_size
+pub fn Swarm.catch_up(edit self, session: Session) {
+  count = min(session.steps() - @seen, round_steps) * batch_size
   if count <= 0 { return }
 
   first = u32((@turn + 1) * batch_size % ticket_count)
-  fresh = flights_of(fair, first, count)
+  fresh = flights_of(session, first, count)
   @flights.each((id, edit flight) => {
     k = (u32.wrap(id) +% ticket_count -% first) % ticket_count
     if fresh.items().get(k) is some(begun) { flight = begun }
   })
 
-  (@seen, @turn) = (fair.steps, fair.crowd.turn)
+  (@seen, @turn) = (session.steps(), session.crowd().turn)
 }
 
 // Works out where every ticket is in this frame.

@@ -102,7 +102,8 @@ pub fn standing(tab: BrowserTab) -> List<Text> { tab.texts(css(".yours h2, .plac
 
 // Every sign, by what its post's menu says.
 pub fn signs_shown(tab: BrowserTab) -> List<Text> {
-  List.filled_by(village.path_count, id => words.post(id).replace("Signpost between ", ""))
+  List
+    .filled_by(village.path_count, id => words.post(id).replace("Signpost between ", ""))
     .map(between => sign_between(tab, between))
     .filter(sign => sign != "No sign")
     .sorted()
