@@ -1,7 +1,7 @@
 @import "stet/look";
 @palette { color: #f2b63c; gray: cool }
 
-:root { --font-size: 14px; --font-heading: "Iowan Old Style", Palatino, Georgia, serif; --gold: #ffce5c; }
+:root { --font-size: 14px; --font-heading: "Iowan Old Style", Palatino, Georgia, serif; --gold: #ffce5c; --chalk: #a8dcff; }
 html, body { margin: 0; height: 100%; background: #0b1219; }
 
 main { position: fixed; inset: 0; display: grid; grid-template: minmax(0, 1fr) / minmax(0, 1fr) 22.5rem; }
@@ -47,6 +47,15 @@ canvas { position: absolute; inset: 0; width: 100%; height: 100%; touch-action: 
 .gain { font-size: clamp(13px, 2.5cqmin, 24px); color: #fff; text-shadow: 0 1px 3px #000, 0 0 8px #000; opacity: 0; animation: rise 3.5s ease-out; }
 @keyframes rise { from { translate: 0 1em; } 10%, 70% { opacity: 1; } to { translate: 0 -0.8em; } }
 
+/* While drawing, the window has a chalk frame and a badge. */
+main.drawing::after { content: ""; position: fixed; inset: 0; z-index: 2; border: 3px dashed var(--chalk); pointer-events: none; }
+.drawing-badge {
+  position: fixed; top: 0; left: 0; z-index: 2; display: flex; align-items: center; gap: 0.4em; margin: 0; padding: 0.25em 0.7em;
+  border-bottom-right-radius: 0.7em; font-size: clamp(11px, 2.2vmin, 18px); font-weight: 700; color: #06202f; background: var(--chalk); pointer-events: none;
+}
+/* If the fair's gains were removed meanwhile, they'd all float up again when it came back. */
+.drawing .gain { visibility: hidden; }
+
 /* The panel. */
 aside {
   display: flex; flex-direction: column; gap: 0.8rem; padding: 1rem 1.1rem; overflow-y: auto;
@@ -61,6 +70,10 @@ aside header strong { color: #e9e3d5; }
 h1 { margin: 0 0 0.3rem; font-size: 1.6rem; color: var(--gold); }
 h2 { margin: 0; font-size: 1.2rem; }
 .dot { display: inline-block; width: 0.7em; height: 0.7em; margin-inline-end: 0.45em; border-radius: 50%; }
+
+.tools { display: grid; gap: 0.4rem; padding: 0.5rem; border: 1px dashed var(--chalk); border-radius: 0.6rem; background: #a8dcff0f; outline: none; }
+.tools .row { --gap: 0.4rem; }
+.tools button { flex: 1; white-space: nowrap; }
 
 .yours { display: grid; gap: 0.3rem; padding: 0.6rem 0.8rem; border: 1px solid #fff2; border-radius: 0.6rem; background: #ffffff08; }
 .yours.first { border-color: var(--gold); background: #ffce5c14; }

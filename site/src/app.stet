@@ -4,6 +4,7 @@ import widgets/toasts
 import ./board { Board }
 import ./copier { BrowserCopier, Copier }
 import ./crier { Bell, Entry, Gains }
+import ./drawing_board { DrawingBadge }
 import ./easel
 import ./fair { Fair }
 import ./game
@@ -20,7 +21,7 @@ claim never uses Board.new except [Fair.new, Fair.drawn, easel.without_ribbons]
 
 view Page() {
   // A key's release is heard here, since the name that it was pressed on goes if the GPU does.
-  <main class="dark" on.keyup={game.let_go_of_key()}>
+  <main class="dark" class.drawing={game.is_drawing} on.keyup={game.let_go_of_key()}>
     <div class="green">
       <canvas
         role="img"
@@ -37,11 +38,14 @@ view Page() {
       if game.is_green_shown {
         <Overlay/>
         <Gains/>
-        <Bell/>
-        <Entry/>
+        if not game.is_drawing {
+          <Bell/>
+          <Entry/>
+        }
       }
       if game.has_gpu == false { <p class="no-gpu">"This page needs WebGPU."</p> }
     </div>
+    if game.is_drawing { <DrawingBadge/> }
     <Panel/>
     <toasts.ToastList/>
   </main>

@@ -1,5 +1,5 @@
-import test_tabs { BrowserTab, becomes_true, css, role, wait }
-import ./visitor { brightness, color_on_green, is_gold, look, open_fair }
+import test_tabs { BrowserTab, css, role, wait }
+import ./visitor { brightness, color_on_green, is_gold, look, next_result, open_fair, pause_at }
 
 test "the crier reports each move and circle, latest first" with test_tabs {
   set_time_limit(6m)
@@ -47,33 +47,6 @@ test "the wheel counts down to the bell, and the golden ticket's stall gets fire
 
 fn wins_of_player(tab: BrowserTab) -> List<Text> {
   tab.texts(css(".ledger tr:has(.mine) td:nth-child(4)"))
-}
-
-// The clock is away while a win is celebrated.
-fn seconds_on_clock(tab: BrowserTab) -> Int? {
-  (minutes, seconds) = (try tab.texts(role(:timer)).first()).cut(':')
-  (try minutes.to_int()) * 60 + (try (try seconds).to_int())
-}
-
-// Runs the fair until its clock next shows this many seconds. A hurried frame can skip a second, so
-// it strolls the last of the way.
-fn pause_at(tab: BrowserTab, seconds: Int) {
-  tab.click("Hurry")
-  expect becomes_true(
-    20s,
-    () => seconds_on_clock(tab) is some(left) and seconds <= left <= seconds + 2,
-  )
-  tab.click("Stroll")
-  expect becomes_true(3s, () => seconds_on_clock(tab) == seconds)
-  tab.click("Pause")
-}
-
-// Runs the fair to the next bell, and reads who has won.
-fn next_result(tab: BrowserTab) -> List<Text> {
-  pause_at(tab, 1)
-  tab.click("Stroll")
-  wait(1s)
-  tab.texts(css(".bell b"))
 }
 
 // In this fair, Cider Press has the golden ticket at both of the first two bells.

@@ -38,10 +38,15 @@ pub live has_player_won = @today.fair.has_player_won
 pub live prizes = @today.fair.prizes
 pub live are_rivals_resting = @today.are_rivals_resting()
 pub live pace = @today.pace()
+pub live is_drawing = @today.is_drawing()
+pub live can_undo = @today.easel?.can_undo() else false
 
 // Numbers that changed at every step couldn't be read, so the heaps are counted a few times a
 // second.
 pub var counted_heaps = @today.crowd().heaps
+
+// Counts the times that the tickets have been moved other than by a step.
+var ticket_jumps = 0
 
 // The post whose menu is open, and the way that the player is thinking of pointing it.
 pub var open_post: PathId? = none
@@ -165,8 +170,36 @@ pub fn untie_all() {
 pub fn give_hint() {
   match advice.hint(@board) {
     some(choice) => (@open_post, @tried_way, @hinted_way) = (choice.id, choice.way, choice.way)
+    none if @is_drawing => toasts.show("No single change would help.")
     none => toasts.show("No single change would help. Try untying a ribbon.")
   }
+}
+
+// A heap that's being held is let go, or the fair would come back with its gust still blowing.
+pub fn start_drawing() {
+  let_go_of_all()
+  @today.draw()
+  Window.focus("drawing-tools")
+}
+
+pub fn clear_signs() { @today.clear_signs() }
+
+pub fn undo() { @today.undo() }
+
+pub fn cancel_drawing() {
+  @today.cancel()
+  return_to_fair()
+}
+
+fn return_to_fair() {
+  let_go_of_all()
+  show_jump()
+  Window.focus("draw")
+}
+
+fn show_jump() {
+  @ticket_jumps += 1
+  @counted_heaps = @today.crowd().heaps
 }
 
 // A browser may take its GPU away, as after a long sleep, and then have none for a while.
@@ -193,7 +226,7 @@ task play {
   run while @is_green_shown and @screen is some(canvas)
 
   // Starting part of the way through a step keeps a frame's jitter from skipping one.
-  var picture = Scene(@today), steps_due = 0.25
+  var picture = Scene(@today), steps_due = 0.25, jumps_seen = @ticket_jumps
   var last_frame = await Window.next_frame()
   loop {
     now = await Window.next_frame()
@@ -207,6 +240,8 @@ task play {
 
     graphics.resize_to_display(canvas)
     @plan = Layout(F32(max(canvas.width, 1)) / F32(max(canvas.height, 1)))
+    if jumps_seen != @ticket_jumps { picture.reload_tickets(@today) }
+    jumps_seen = @ticket_jumps
     picture.follow(@today, @touch, F32(seconds))
     picture.draw(canvas, @today, @plan, @preview)
   }

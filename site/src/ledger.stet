@@ -16,7 +16,7 @@ pub view Ledger() {
     name: stalls.name(stall),
     heap: game.counted_heaps[stall],
     ring: game.board.shares[stall],
-    prizes: game.prizes[stall],
+    prizes: if game.is_drawing { 0 } else { game.prizes[stall] },
   })
 
   live columns = [

@@ -4,6 +4,7 @@ import ./about { About }
 import ./advice
 import ./board { ribbon_count }
 import ./crier { NewsList }
+import ./drawing_board { DrawingTools }
 import ./game
 import ./ledger { Ledger }
 import ./overlay { Dot }
@@ -18,18 +19,32 @@ pub view Panel() {
       <h1>"A Raffle of Wanderers"</h1>
       <p>
         "100,000 tickets follow the signs. Each ring is the share that its heap will settle on. "
-        <strong>"Press a signpost"</strong>" to lift your stall. "
+        <strong>"Press a signpost"</strong>
+        if game.is_drawing { " to draw a fair of your own. " } else { " to lift your stall. " }
       </p>
       <About/>
-      <div class="row">
-        <button class="small" on.click={game.copy_link()}>"Copy link"</button>
-      </div>
+      if not game.is_drawing { <FairButtons/> }
     </header>
+    if game.is_drawing { <DrawingTools/> }
     <YourStall/>
     <Ledger/>
     <Controls/>
-    <NewsList/>
+    if not game.is_drawing { <NewsList/> }
   </aside>
+}
+
+view FairButtons() {
+  <div class="row">
+    <button
+      id="draw"
+      class="small"
+      disabled={not game.is_green_shown}
+      on.click={game.start_drawing()}
+    >
+      "Draw"
+    </button>
+    <button class="small" on.click={game.copy_link()}>"Copy link"</button>
+  </div>
 }
 
 view YourStall() {
@@ -48,17 +63,21 @@ view YourStall() {
     <p class="due">"Due {game.board.shares[@player].with_commas()} tickets in the long run"</p>
     <p class="sources muted">{words.sources(advice.sources(game.board))}</p>
     <div class="row">
-      <span class="ribbons" role="img" aria-label="{@spare.with_noun("ribbon", "ribbons")} left">
-        for k in 0..ribbon_count {
-          <span class.used={k >= @spare}><Icon name={icons.ribbon}/></span>
-        }
-      </span>
+      if not game.is_drawing {
+        <span class="ribbons" role="img" aria-label="{@spare.with_noun("ribbon", "ribbons")} left">
+          for k in 0..ribbon_count {
+            <span class.used={k >= @spare}><Icon name={icons.ribbon}/></span>
+          }
+        </span>
+      }
       <button class="small end" disabled={not game.is_green_shown} on.click={game.give_hint()}>
         "Hint"
       </button>
-      <button class="small" disabled={@spare == ribbon_count} on.click={game.untie_all()}>
-        "Untie all"
-      </button>
+      if not game.is_drawing {
+        <button class="small" disabled={@spare == ribbon_count} on.click={game.untie_all()}>
+          "Untie all"
+        </button>
+      }
     </div>
   </section>
 }

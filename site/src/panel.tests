@@ -1,13 +1,5 @@
 import test_tabs { BrowserTab, css, role, wait }
-import ./visitor { hover_on_green, open_fair, press_on_green, touch_green }
-
-fn column(tab: BrowserTab, number: Int) -> List<Text> {
-  tab.texts(css(".ledger tbody td:nth-child({number})"))
-}
-
-fn figures(tab: BrowserTab, number: Int) -> List<Int> {
-  column(tab, number).map(text => text.replace(",", "").to_int() else panic("not a number"))
-}
+import ./visitor { column, figures, hover_on_green, open_fair, press_on_green, touch_green }
 
 test "the ledger ranks the stalls by their rings, and both of its columns add up" with test_tabs {
   set_time_limit(6m)

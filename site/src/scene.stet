@@ -15,7 +15,7 @@ import ./piles
 import ./rings { Rings }
 import ./session { Session }
 import ./signposts { Signposts }
-import ./sparks
+import ./sparks { Spark }
 import ./stage { Stage }
 import ./swarm { Swarm }
 import ./tents
@@ -38,6 +38,9 @@ pub fn Scene.new(session: Session) -> Scene {
     bunting: Bunting(),
   }
 }
+
+// `follow` only sees the tickets that steps have moved.
+pub fn Scene.reload_tickets(edit self, session: Session) { @swarm = Swarm(session) }
 
 // `seconds` is real time, so a sign still swings round while the fair is paused.
 pub fn Scene.follow(edit self, session: Session, touch: Touch?, seconds: F32) {
@@ -66,7 +69,14 @@ pub fn Scene.draw(
 
   all_piles = piles.all(session.crowd(), plan)
   heaps = gpu.Buffer.of(all_piles)
-  elapsed = F32(session.fair.steps % raffle_steps) / raffle_steps
+
+  // The drawing board has no raffle, so its wheel stands still and it has no fireworks.
+  (elapsed, fireworks) = if session.is_drawing() {
+    (F32(0), List<Spark>())
+  } else {
+    (F32(session.fair.steps % raffle_steps) / raffle_steps, sparks.fireworks(session.fair, stage))
+  }
+
   @swarm.arrange(heaps, stage)
   picture = frame.render_to_texture(frame.width, frame.height, transparent, (edit pass) => {
     pass.camera = plan.camera
@@ -79,7 +89,7 @@ pub fn Scene.draw(
     @bunting.draw(edit pass, session.board().signs, stage)
     @signposts.draw(edit pass, stage)
     golden.draw(edit pass, session, all_piles, stage)
-    sparks.draw(edit pass, sparks.fireflies(stage) + sparks.fireworks(session.fair, stage))
+    sparks.draw(edit pass, sparks.fireflies(stage) + fireworks)
   })
 
   film.develop(frame, picture)

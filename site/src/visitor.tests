@@ -1,5 +1,6 @@
 // What the tests of the page share: opening a known fair, and looking at its picture.
-import test_tabs { BrowserTab, TestColor, css, open_blank_tab, wait }
+import test_tabs { BrowserTab, TestColor, becomes_true, css, open_blank_tab, role, wait }
+import ./helpers
 import ./layout { Layout }
 import ./village { Stall }
 import ./words
@@ -107,4 +108,56 @@ pub fn signs_shown(tab: BrowserTab) -> List<Text> {
     .map(between => sign_between(tab, between))
     .filter(sign => sign != "No sign")
     .sorted()
+}
+
+pub fn column(tab: BrowserTab, number: Int) -> List<Text> {
+  tab.texts(css(".ledger tbody td:nth-child({number})"))
+}
+
+pub fn figures(tab: BrowserTab, number: Int) -> List<Int> {
+  column(tab, number).map(text => text.replace(",", "").to_int() else panic("not a number"))
+}
+
+// The clock is away while a win is celebrated.
+fn seconds_on_clock(tab: BrowserTab) -> Int? {
+  (minutes, seconds) = (try tab.texts(role(:timer)).first()).cut(':')
+  (try minutes.to_int()) * 60 + (try (try seconds).to_int())
+}
+
+// Runs the fair until its clock next shows this many seconds. A hurried frame can skip a second, so
+// it strolls the last of the way.
+pub fn pause_at(tab: BrowserTab, seconds: Int) {
+  tab.click("Hurry")
+  expect becomes_true(
+    20s,
+    () => seconds_on_clock(tab) is some(left) and seconds <= left <= seconds + 2,
+  )
+  tab.click("Stroll")
+  expect becomes_true(3s, () => seconds_on_clock(tab) == seconds)
+  tab.click("Pause")
+}
+
+// Runs the fair to the next bell, and reads who has won.
+pub fn next_result(tab: BrowserTab) -> List<Text> {
+  pause_at(tab, 1)
+  tab.click("Stroll")
+  wait(1s)
+  tab.texts(css(".bell b"))
+}
+
+// The farm, as helpers.tests has it, in the order that `signs_shown` gives.
+pub const farm_as_shown: List<Text> = [
+  "Coconut Shy → Tombola", "Fiddlers → Tombola", "Hook-a-Duck → Coconut Shy", "Hot Pies → Fiddlers",
+  "Ices → Coconut Shy", "Toffee Apples → Coconut Shy", "Tombola → Hot Pies",
+]
+
+pub fn draw_farm(tab: BrowserTab) {
+  tab.click("Draw")
+  tab.click("Clear signs")
+  tab.type("Wind", "20")
+  for (from, to) in helpers.farm_signs {
+    (id, way) = helpers.post_for(from, to)
+    tab.click(words.post(id))
+    tab.click(css("[role=menuitemradio]", showing: words.way(id, way)))
+  }
 }

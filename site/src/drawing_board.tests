@@ -1,0 +1,110 @@
+import test_tabs { BrowserTab, css, open_tab, role, wait }
+import ./visitor {
+  brightness, color_on_green, column, draw_farm, farm_as_shown, figures, look, open_fair,
+  point_sign, ribbons_left, signs_shown, standing, touch_green,
+}
+
+fn is_due(tab: BrowserTab, tickets: Str) -> Bool {
+  tab.texts(css(".due")) == ["Due {tickets} tickets in the long run"]
+}
+
+// The clock, the entry, the ribbons and the news.
+const raffle_parts = ".bell, .entry, .ribbons, .news"
+
+test "a drawing starts from the fair as it stands, and Undo and Cancel go back to that"
+    with test_tabs {
+  set_time_limit(6m)
+  tab = open_fair()
+  tab.click("Pause")
+  point_sign(tab, "Puppets and Tombola", "Puppets → Tombola")
+  expect is_due(tab, "3,440") and tab.count(css(raffle_parts)) == 4
+
+  tab.click("Draw")
+  expect is_due(tab, "3,440") and tab.is_disabled("Undo") and tab.is_visible(css(".drawing-badge"))
+  expect tab.count(css(raffle_parts)) == 0
+  expect not tab.is_visible("Untie all") and not tab.is_visible("Copy link")
+  point_sign(tab, "Puppets and Tombola", "Puppets → Tombola")
+  expect tab.is_disabled("Undo")
+
+  tab.click("Clear signs")
+  expect tab.texts(css(".place")) == ["joint 1st"]
+  tab.click("Clear signs")
+  tab.click("Undo")
+  expect is_due(tab, "3,440") and tab.is_disabled("Undo")
+
+  tab.click("Cancel")
+  expect ribbons_left(tab) == "4 ribbons left" and not tab.is_visible(css(".drawing-badge"))
+  tab.click("Signpost between Puppets and Tombola")
+  tab.click("Untie the ribbon")
+  expect is_due(tab, "1,438")
+}
+
+// The most light along the cord that would hang from Hot Pies' tent to Fiddlers'.
+fn light_on_cord(tab: BrowserTab) -> Int {
+  [-12.0, -11.0, -10.0, -9.0, -8.0].map(x => brightness(color_on_green(tab, x, 38.0))).max() else 0
+}
+
+test "the farm can be drawn, and three minutes bring no rival, warden or bell" with test_tabs {
+  set_time_limit(6m)
+  tab = open_fair()
+  look(tab)
+  expect light_on_cord(tab) < 110
+
+  draw_farm(tab)
+  expect column(tab, 1)[..4] == ["Tombola", "Hot Pies", "Fiddlers", "Coconut Shy"]
+  expect figures(tab, 3) == [26_434, 23_648, 21_418, 8500] + List.filled(8, 2500)
+  expect not tab.is_checked("Rivals rest")
+
+  tab.click("Hurry")
+  wait(36s)
+  expect signs_shown(tab) == farm_as_shown
+  expect column(tab, 4).all(wins => wins == "") and not tab.is_visible(css(".bell"))
+  expect (figures(tab, 2)[0] - 26_434).abs() < 500
+  expect tab.is_visible("100,000 in the heaps, and 100,000 in the rings")
+  look(tab)
+  expect light_on_cord(tab) > 150
+}
+
+test "on the drawing board, a hint can be taken and a held heap raises a gust" with test_tabs {
+  set_time_limit(6m)
+  tab = open_fair()
+  tab.click("Draw")
+  tab.click("Hurry")
+  touch_green(tab, 0.0, 14.0)
+  wait(4s)
+  expect figures(tab, 2)[0] < 15_000 and figures(tab, 3)[0] == 27_135
+  tab.finger_up()
+
+  tab.click("Hint")
+  expect tab.texts(css(".tried span, .tried b")) == ["Puppets → Tombola", "+2,002"]
+  tab.click(css(".tried"))
+  expect standing(tab)[0] == "Cider Press" and is_due(tab, "3,440") and tab.is_enabled("Undo")
+}
+
+test "a heap that's held as Draw is pressed has no gust when the fair comes back" with test_tabs {
+  set_time_limit(6m)
+  tab = open_fair()
+  tab.click("Rivals rest")
+  tab.click("Hurry")
+  touch_green(tab, 0.0, 14.0)
+  tab.press_in("Draw", "enter")
+  tab.finger_up()
+  tab.press_in("Cancel", "enter")
+  wait(5s)
+  expect figures(tab, 2)[0] > 22_000
+}
+
+test "Draw is disabled without the green, but a drawing can be canceled without it" with test_tabs {
+  set_time_limit(6m)
+  expect open_tab("/#7", browser: "no GPU").is_disabled("Draw")
+
+  tab = open_fair()
+  tab.click("Draw")
+  tab.lose_gpu(missing_for: 5s)
+  wait(500ms)
+  expect tab.is_visible(css(".drawing-badge"))
+  tab.click("Cancel")
+  expect tab.is_disabled("Draw")
+  wait(7s)
+  expect tab.is_enabled("Draw") and tab.texts(role(:timer)).size == 1
+}
