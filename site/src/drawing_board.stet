@@ -7,6 +7,7 @@ pub view DrawingTools() {
     <div class="row">
       <button class="small" on.click={game.clear_signs()}>"Clear signs"</button>
       <button class="small" disabled={not game.can_undo} on.click={game.undo()}>"Undo"</button>
+      <button class="small" on.click={game.tip_all()}>"Tip all here"</button>
     </div>
     <div class="row">
       <button class="small" on.click={game.cancel_drawing()}>"Cancel"</button>

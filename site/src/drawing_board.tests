@@ -1,7 +1,8 @@
-import test_tabs { BrowserTab, css, open_tab, role, wait }
+import test_tabs { BrowserTab, TestColor, css, open_tab, role, wait }
 import ./visitor {
-  brightness, color_on_green, column, draw_farm, farm_as_shown, figures, look, open_fair,
-  point_sign, ribbons_left, signs_shown, standing, touch_green,
+  brightness, color_on_green, column, draw_farm, farm_as_shown, figures, is_magenta, look,
+  next_result, open_fair, pause_at, point_sign, ribbons_left, shows_sign, sign_between, signs_shown,
+  standing, touch_green,
 }
 
 fn is_due(tab: BrowserTab, tickets: Str) -> Bool {
@@ -107,4 +108,68 @@ test "Draw is disabled without the green, but a drawing can be canceled without 
   expect tab.is_disabled("Draw")
   wait(7s)
   expect tab.is_enabled("Draw") and tab.texts(role(:timer)).size == 1
+}
+
+// Ices' tickets are this color.
+fn is_cyan(color: TestColor) -> Bool { min(color.g, color.b) > max(color.r * 3 / 2, 90) }
+
+// Ices is at (-57, -9). A heap of 100,000 reaches 22 from there, and its usual one less than 9.
+fn is_all_at_ices(tab: BrowserTab) -> Bool {
+  [-20.0, -16.0, -12.0, 13.0, 16.0].count(down => is_cyan(color_on_green(tab, -64.0, down - 9.0)))
+    >= 4
+}
+
+fn out_of_place(tab: BrowserTab) -> Int? {
+  (try tab.texts(css(".out-of-place")).first()).replace(",", "").cut(' ').0.to_int()
+}
+
+test "tipping puts every ticket at the player's stall, even while paused, and then they settle"
+    with test_tabs {
+  set_time_limit(6m)
+  tab = open_fair()
+  tab.click("Pause")
+  expect not tab.is_visible("Tip all here")
+  draw_farm(tab)
+  tab.click("Play as Ices")
+  tab.click("Tip all here")
+  expect tab.texts(css(".ledger tr:has(.mine) td:nth-child(2)")) == ["100,000"]
+  expect figures(tab, 2).count(heap => heap == 0) == 11 and tab.is_visible("97,500 out of place")
+
+  look(tab)
+  expect is_all_at_ices(tab) and not is_magenta(color_on_green(tab, -33.0, 17.0))
+  expect shows_sign(tab, 3, 4) and sign_between(tab, "Ices and Coconut Shy") == "Ices → Coconut Shy"
+  expect sign_between(tab, "Toffee Apples and Ices") == "No sign"
+  expect sign_between(tab, "Ices and Puppets") == "No sign"
+
+  tab.click("Hurry")
+  wait(24s)
+  expect out_of_place(tab) is some(count) and count < 1000
+}
+
+test "after Cancel the fair is as it was left, in the picture too, and has the same winner"
+    with test_tabs {
+  set_time_limit(6m)
+  tab = open_fair()
+  pause_at(tab, 10)
+  look(tab)
+  (screen, signs) = (tab.screen(), signs_shown(tab))
+  heaps_seen = [(44.0, 17.0), (6.0, 14.0), (26.0, 42.0), (-64.0, -25.0)]
+  colors = heaps_seen.map(((x, y)) => color_on_green(tab, x, y))
+  expect tab.texts(css(".entry, .wind span")) == ["Your entry is Cider Press", "The wind takes 15%"]
+
+  for control in ["Draw", "Clear signs", "Play as Ices", "Tip all here"] { tab.click(control) }
+  tab.type("Wind", "60")
+  tab.click("Hurry")
+  wait(20s)
+  for control in ["Rivals rest", "Tip all here", "Cancel"] { tab.click(control) }
+  expect tab.screen() == screen and signs_shown(tab) == signs
+
+  wait(2s)
+  look(tab)
+  expect tab.screen() == screen
+  for k, (x, y) in heaps_seen {
+    expect (brightness(color_on_green(tab, x, y)) - brightness(colors[k])).abs() < 10
+  }
+
+  expect next_result(tab) == ["Pickles wins the raffle"]
 }

@@ -31,6 +31,10 @@ pub fn Flight.new(crowd: Crowd, id: TicketId, exits: Exits) -> Flight {
   }
 }
 
+// No sign leads from a stall to itself, so this ticket has been tipped there. It's at rest,
+// whatever its age.
+pub fn Flight.is_tipped(self) -> Bool { @from == @to and not @is_blown }
+
 // One ticket in the picture. `across` and `down` reach from its middle to its edges.
 pub data Flake {
   at: Vec2 = Vec2.zero(),
@@ -48,7 +52,7 @@ pub fn Flake.corner(self, corner: u32) -> Vec2 {
 
 // `age` is the number of steps since the ticket set off.
 pub fn Flight.flake(self, id: u32, age: F32, from: Pile, to: Pile, stage: Stage) -> Flake {
-  progress = saturate((age - luck(id, 0)) / (flight_steps - 1))
+  progress = if @is_tipped() { 1 } else { saturate((age - luck(id, 0)) / (flight_steps - 1)) }
   at = @place(id, progress, from, to, stage.time)
 
   // In the air a ticket spins, and looks narrower as it tumbles edge on.

@@ -26,3 +26,12 @@ test "halfway there, a ticket is on its path or else aloft" (id: TicketId) {
   expect walking.color.r > walking.color.b
   expect flake_at(flight_steps / 2, u32(id), true).is_aloft
 }
+
+test "a tipped ticket lies in its heap, even at an age when it would be flying" (
+  id: TicketId,
+  age: crowd.Batch,
+) {
+  stage = Stage { plan: Layout(1.5), time: 10, pixel: 0.1, breeze: Breeze {} }
+  tipped = Flight { from: 1, to: 1, bend: 2, width: 2, is_blown: false }
+  expect 4.3 < (tipped.flake(u32(id), F32(age), large, large, stage).at - large.at).length() < 12
+}

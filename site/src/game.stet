@@ -186,6 +186,11 @@ pub fn clear_signs() { @today.clear_signs() }
 
 pub fn undo() { @today.undo() }
 
+pub fn tip_all() {
+  @today.tip_all()
+  show_jump()
+}
+
 pub fn cancel_drawing() {
   @today.cancel()
   return_to_fair()

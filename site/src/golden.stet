@@ -21,7 +21,8 @@ const trail_length = 30
 pub fn draw(edit pass: RenderPass, session: Session, piles: [Pile], stage: Stage) {
   flight = Flight(session.crowd(), golden_ticket, village.exits(session.board().signs))
   (from, to) = (piles[flight.from], piles[flight.to])
-  progress = saturate(F32(session.crowd().age_of(golden_ticket)) / flight_steps)
+  age = F32(session.crowd().age_of(golden_ticket))
+  progress = if flight.is_tipped() { 1 } else { saturate(age / flight_steps) }
 
   // The trail is where the ticket has just been, and is drawn in as it lands.
   trail = List.filled_by(trail_length, k => {

@@ -232,7 +232,8 @@ test "on a phone, the explanation opens at its beginning" with test_tabs {
 test "at 320 pixels across, the table's figures and headings are whole" with test_tabs {
   set_time_limit(6m)
   tab = open_fair()
-  tab.click("Pause")
+  for control in ["Pause", "Draw", "Tip all here"] { tab.click(control) }
+  expect column(tab, 2).has("100,000")
   for (width, height) in [(320, 568), (320, 900), (360, 640), (1100, 900)] {
     tab.resize(width, height)
     for heading in ["Stall", "Heap", "Ring", "Wins"] {
