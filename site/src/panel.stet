@@ -17,11 +17,14 @@ pub view Panel() {
   <aside>
     <header>
       <h1>"A Raffle of Wanderers"</h1>
-      <p>
-        "100,000 tickets follow the signs. Each ring is the share that its heap will settle on. "
-        <strong>"Press a signpost"</strong>
-        if game.is_drawing { " to draw a fair of your own. " } else { " to lift your stall. " }
-      </p>
+      if game.is_drawing {
+        <p>"You're drawing. " <strong>"Set any signposts."</strong>" "</p>
+      } else {
+        <p>
+          "100,000 tickets follow the signs. Each ring is the share that its heap will settle on. "
+          <strong>"Press a signpost"</strong>" to lift your stall. "
+        </p>
+      }
       <About/>
       if not game.is_drawing { <FairButtons/> }
     </header>
