@@ -11,6 +11,7 @@ pub view DrawingTools() {
     </div>
     <div class="row">
       <button class="small" on.click={game.cancel_drawing()}>"Cancel"</button>
+      <button class="small primary" on.click={game.open_drawing()}>"Open the fair"</button>
     </div>
   </section>
 }

@@ -1,8 +1,9 @@
 import test_tabs { BrowserTab, TestColor, css, open_tab, role, wait }
+import ./helpers { farm }
 import ./visitor {
   brightness, color_on_green, column, draw_farm, farm_as_shown, figures, is_magenta, look,
-  next_result, open_fair, pause_at, point_sign, ribbons_left, shows_sign, sign_between, signs_shown,
-  standing, touch_green,
+  next_result, open_address, open_fair, pause_at, point_sign, ribbons_left, shows_sign,
+  sign_between, signs_shown, standing, touch_green,
 }
 
 fn is_due(tab: BrowserTab, tickets: Str) -> Bool {
@@ -172,4 +173,151 @@ test "after Cancel the fair is as it was left, in the picture too, and has the s
   }
 
   expect next_result(tab) == ["Pickles wins the raffle"]
+}
+
+fn wins(tab: BrowserTab) -> List<Text> { column(tab, 4).filter(count => count != "") }
+
+// Its signs, all that it shows in the first seconds, and the winners of its first two raffles.
+fn course_of_fair(tab: BrowserTab) -> List<Text> {
+  wait(5s)
+  tab.click("Pause")
+  wait(250ms)
+  seen = [tab.screen()] + signs_shown(tab)
+  first = next_result(tab)
+  seen + first + next_result(tab)
+}
+
+test "a drawn fair opens afresh, and runs for its author just as for anyone who visits its link"
+    with test_tabs {
+  set_time_limit(6m)
+  author = open_fair()
+  point_sign(author, "Puppets and Tombola", "Puppets → Tombola")
+  _ = next_result(author)
+  expect wins(author) == ["1"]
+
+  draw_farm(author)
+  expect wins(author) == []
+  for control in ["Play as Coconut Shy", "Rivals rest", "Tip all here", "Hurry", "Open the fair"] {
+    author.click(control)
+  }
+
+  expect standing(author) == ["Coconut Shy", "4th", "Due 8,500 tickets in the long run"]
+  expect ribbons_left(author) == "5 ribbons left" and wins(author) == []
+  expect author.texts(role(:timer)) == ["1:07"] and author.is_checked("Rivals rest")
+  expect figures(author, 2).all(heap => 0 < heap < 30_000)
+  link = author.address()
+  expect link == "/#{farm(4, are_rivals_resting: true).link()}"
+
+  wait(250ms)
+  course = course_of_fair(author)
+  expect course[1..8] == farm_as_shown
+  author.close()
+  expect course_of_fair(open_address(link)) == course
+}
+
+fn open_farm_as_coconut_shy() -> BrowserTab {
+  tab = open_fair()
+  draw_farm(tab)
+  tab.click("Play as Coconut Shy")
+  tab.click("Open the fair")
+  tab
+}
+
+// Once the ribbon is tied, no rival has a move that pays. So it's also tied after they have moved.
+test "the warden puts the drawing back around a ribbon, and play doesn't alter the link"
+    with test_tabs {
+  set_time_limit(6m)
+  is_tied_at_once = each(true, false)
+  tab = open_farm_as_coconut_shy()
+  link = tab.address()
+  if not is_tied_at_once { pause_at(tab, 40) }
+  point_sign(tab, "Coconut Shy and Tombola", "Tombola → Coconut Shy")
+  if is_tied_at_once {
+    expect standing(tab) == ["Coconut Shy", "1st", "Due 22,275 tickets in the long run"]
+  } else {
+    expect sign_between(tab, "Ices and Coconut Shy") == "No sign" and not is_due(tab, "22,275")
+  }
+
+  _ = next_result(tab)
+  wait(3500ms)
+  expect not tab.is_visible("The warden puts the drawing back.")
+  wait(1500ms)
+  tab.click("Pause")
+  expect tab.texts(css(".news li"))[0] == "The warden puts the drawing back."
+  expect signs_shown(tab) == (farm_as_shown[1..] + ["Tombola → Coconut Shy"]).sorted()
+  expect is_due(tab, "22,275")
+
+  tab.click("Untie all")
+  expect is_due(tab, "8,500") and tab.address() == link
+
+  point_sign(tab, "Ices and Coconut Shy", "No sign")
+  tab.reload()
+  tab.set_gpu_drawing(false)
+  wait(250ms)
+  expect signs_shown(tab) == farm_as_shown and ribbons_left(tab) == "5 ribbons left"
+}
+
+test "Copy link gives a drawn fair's link, and Back opens the fair that it replaced"
+    with test_tabs {
+  set_time_limit(6m)
+  tab = open_farm_as_coconut_shy()
+  tab.click("Copy link")
+  expect tab.copied() is some(link) and link.ends_with("/#{farm(4).link()}")
+
+  tab.back()
+  tab.set_gpu_drawing(false)
+  wait(250ms)
+  expect tab.address() == "/#7" and is_due(tab, "1,438")
+}
+
+test "a fair can be drawn, canceled and opened with the keys alone" with test_tabs {
+  set_time_limit(6m)
+  tab = open_fair()
+  tab.press_in("Draw", "enter")
+  expect tab.is_focused(css(".tools"))
+  for control in ["Clear signs", "Undo", "Tip all here", "Cancel"] {
+    tab.press("tab")
+    expect tab.is_focused(control)
+    tab.press("enter")
+  }
+
+  expect tab.is_focused("Draw")
+  tab.press("enter")
+  tab.press_in("Clear signs", "enter")
+  tab.press_in("Signpost between Fortunes and Cider Press", "enter")
+  for key in ["home", "enter"] { tab.press(key) }
+  tab.press_in("Open the fair", "enter")
+  expect tab.is_focused("Draw") and signs_shown(tab) == ["Fortunes → Cider Press"]
+}
+
+test "on a phone, a fair can be drawn by touch, and the badge stays in view" with test_tabs {
+  set_time_limit(6m)
+  tab = open_fair(width: 320, height: 568)
+  for control in ["Draw", "Clear signs", "Signpost between Fortunes and Cider Press"] {
+    tab.tap(control)
+  }
+
+  tab.tap(css("[role=menuitemradio]", showing: "Fortunes → Cider Press"))
+  for control in ["Tip all here", "Hurry"] { tab.tap(control) }
+  expect tab.bounding_box(css(".green")).y < -100.0
+  expect tab.bounding_box(css(".drawing-badge")).y == 0.0
+  expect not tab.overflows_horizontally(css("html, .tools, .tools button"))
+
+  tab.tap("Open the fair")
+  expect tab.texts(css(".yours h2, .place")) == ["Cider Press", "1st"]
+  expect tab.texts(role(:timer)) == ["1:07"]
+}
+
+test "on any screen, the badge covers no name or signpost" with test_tabs {
+  set_time_limit(6m)
+  tab = open_fair()
+  for control in ["Pause", "Draw", "Play as Toffee Apples"] { tab.click(control) }
+  for (width, height) in [
+    (320, 568), (390, 844), (568, 320), (740, 340), (768, 1024), (1100, 700),
+  ] {
+    tab.resize(width, height)
+    wait(250ms)
+    badge = tab.bounding_box(css(".drawing-badge"))
+    expect not tab.bounding_boxes(css(".stall-name, .post")).any(other => other.overlaps(badge))
+  }
 }

@@ -2,6 +2,7 @@
 import browser
 import gpu
 import graphics
+import router
 import shading { Vec2, vec2 }
 import widgets/toasts
 import ./address
@@ -193,6 +194,12 @@ pub fn tip_all() {
 
 pub fn cancel_drawing() {
   @today.cancel()
+  return_to_fair()
+}
+
+pub fn open_drawing() {
+  @today.open_drawing()
+  if @today.opening is :drawn(drawing) { router.step("#{drawing.link()}") }
   return_to_fair()
 }
 
