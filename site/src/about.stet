@@ -2,6 +2,7 @@
 import widgets/dialog
 import ./board { ribbon_count }
 import ./fair { closing_seconds }
+import ./game
 import ./words
 
 pub view About() {
@@ -14,7 +15,9 @@ pub view About() {
       <h2 tabindex="-1" autofocus>"How it works"</h2>
       <Explanation/>
       <footer>
-        <button class="primary" on.click={@is_open = false}>"Back to the fair"</button>
+        <button class="primary" on.click={@is_open = false}>
+          if game.is_drawing { "Back to the drawing board" } else { "Back to the fair" }
+        </button>
       </footer>
     </dialog.Dialog>
   }
@@ -52,5 +55,23 @@ view Explanation() {
     <b>"Entries close at {words.clock(closing_seconds)}. "</b>
     "The stall that you're playing then is your entry, and the win is yours if it has the golden "
     "ticket at the bell. Changing stalls later doesn't change your entry. Each raffle takes a new one."
+  </p>
+  <p>
+    <b>"Draw your own. "</b>
+    "Draw sets the fair aside and opens a drawing board, where you set as many posts as you like, "
+    "with no ribbons, rivals or bell. Clear signs takes them all down, and Undo takes back each "
+    "change of signs. Cancel brings the fair back as you left it."
+  </p>
+  <p>
+    <b>"Watch it settle. "</b>
+    "On the drawing board, Tip all here puts every ticket at your stall. The line under the table "
+    "counts those that are out of place: the fewest that would have to move for every heap to match "
+    "its ring."
+  </p>
+  <p>
+    <b>"Hand it on. "</b>
+    "Open the fair replaces the old fair with your drawing, whose signs the warden puts back after "
+    "each bell. Its link is then in the address, short enough for a blackboard, and opens the same "
+    "fair for everyone. In any fair, Copy link copies the address that opens it from its start."
   </p>
 }
