@@ -160,3 +160,27 @@ test "on any screen, the entry is in view and covers no name or signpost" with t
       .any(other => other.overlaps(box))
   }
 }
+
+test "the drawing board shows none of the wheel's time, the fireworks or the rivals' gains"
+    with test_tabs {
+  set_time_limit(6m)
+  tab = open_fair()
+  pause_at(tab, 1)
+  look(tab)
+  expect brightness(color_on_green(tab, 48.0, 40.0)) > 200 and tab.is_visible(css(".gain"))
+
+  tab.click("Draw")
+  look(tab)
+  expect brightness(color_on_green(tab, 48.0, 40.0)) < 170 and not tab.is_visible(css(".gain"))
+
+  tab.click("Cancel")
+  expect next_result(tab) == ["Pickles wins the raffle"]
+  for control in ["Pause", "Draw"] { tab.click(control) }
+  look(tab)
+  while_drawing = light_over_pickles(tab)
+
+  // The fair is paused, so only the fireworks differ.
+  tab.click("Cancel")
+  look(tab)
+  expect light_over_pickles(tab) > while_drawing + 30
+}
