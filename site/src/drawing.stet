@@ -66,11 +66,7 @@ pub fn Drawing.link(self) -> Text {
 
   digits = numerals.write(@number() * seal, base, link_size)
   var link = ""
-  for done, digit in digits {
-    invariant link.size == done and every at in 0..done { link[at] == letters[digits[at]] }
-
-    link.push(letters[digit])
-  }
+  for digit in digits { link.push(letters[digit]) }
 
   prove digits_in(link) == digits
   link
@@ -86,11 +82,11 @@ spec fn is_sealed(digits: [Int]) -> Bool {
 }
 
 pub fn from_link(link: Str) -> Drawing? {
+  claim never panics except ["deep recursion"]
   claim if result is not none { is_sealed(digits_in(link)) }
 
   digits = digits_in(link)
   if digits.size != link_size or digits.has(-1) { return none }
-  proof numerals.fits(digits, base)
   sealed = numerals.read(digits, base)
   if sealed % seal == 0 { from_number(sealed / seal) } else { none }
 }
@@ -143,9 +139,5 @@ proof fn a_wrong_digit_breaks_the_seal(one: [Int], other: [Int], at: Int) {
   require differ_only_at(one, other, at)
   claim (value_of(one, base) - value_of(other, base)) % seal != 0
 
-  if at == 0 {
-    prove one[1..] == other[1..]
-  } else {
-    a_wrong_digit_breaks_the_seal(one[1..], other[1..], at - 1)
-  }
+  if at > 0 { a_wrong_digit_breaks_the_seal(one[1..], other[1..], at - 1) }
 }

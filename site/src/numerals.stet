@@ -13,7 +13,6 @@ pub fn read(digits: [Int], base: Int) -> Int {
   claim result == value_of(digits, base) and result >= 0
 
   if digits.is_empty() { return 0 }
-  proof fits(digits[1..], base)
   digits[0] + base * read(digits[1..], base)
 }
 

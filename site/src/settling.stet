@@ -11,6 +11,10 @@ pub fn out_of_place(heaps: Amounts, rings: Amounts) -> Int {
 
   var over = 0
   for stall, heap in heaps {
+    invariant over == range_list(0, stall).sum(k => max(heaps[k] - rings[k], 0))
+    invariant over - range_list(0, stall).sum(k => max(rings[k] - heaps[k], 0))
+      == heaps[..stall].sum() - rings[..stall].sum()
+
     if heap > rings[stall] { over += heap - rings[stall] }
   }
 
