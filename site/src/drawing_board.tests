@@ -81,6 +81,16 @@ test "on the drawing board, a hint can be taken and a held heap raises a gust" w
   expect tab.texts(css(".tried span, .tried b")) == ["Puppets → Tombola", "+2,002"]
   tab.click(css(".tried"))
   expect standing(tab)[0] == "Cider Press" and is_due(tab, "3,440") and tab.is_enabled("Undo")
+
+  // When the hints run out, there's no ribbon to suggest untying.
+  tab.click("Pause")
+  tab.click("Hint")
+  while tab.is_visible(css(".tried")) {
+    tab.click(css(".tried"))
+    tab.click("Hint")
+  }
+
+  expect tab.is_visible("No single change would help.")
 }
 
 test "a heap that's held as Draw is pressed has no gust when the fair comes back" with test_tabs {
