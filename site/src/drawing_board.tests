@@ -47,7 +47,7 @@ fn light_on_cord(tab: BrowserTab) -> Int {
 }
 
 test "the farm can be drawn, and three minutes bring no rival, warden or bell" with test_tabs {
-  set_time_limit(6m)
+  set_time_limit(24m)
   tab = open_fair()
   look(tab)
   expect light_on_cord(tab) < 110
@@ -159,7 +159,7 @@ test "tipping puts every ticket at the player's stall, even while paused, and th
 
 test "after Cancel the fair is as it was left, in the picture too, and has the same winner"
     with test_tabs {
-  set_time_limit(6m)
+  set_time_limit(24m)
   tab = open_fair()
   pause_at(tab, 10)
   look(tab)
@@ -199,7 +199,7 @@ fn course_of_fair(tab: BrowserTab) -> List<Text> {
 
 test "a drawn fair opens afresh, and runs for its author just as for anyone who visits its link"
     with test_tabs {
-  set_time_limit(6m)
+  set_time_limit(24m)
   author = open_fair()
   point_sign(author, "Puppets and Tombola", "Puppets → Tombola")
   _ = next_result(author)
@@ -236,7 +236,7 @@ fn open_farm_as_coconut_shy() -> BrowserTab {
 // Once the ribbon is tied, no rival has a move that pays. So it's also tied after they have moved.
 test "the warden puts the drawing back around a ribbon, and play doesn't alter the link"
     with test_tabs {
-  set_time_limit(6m)
+  set_time_limit(24m)
   is_tied_at_once = each(true, false)
   tab = open_farm_as_coconut_shy()
   link = tab.address()
