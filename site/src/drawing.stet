@@ -10,21 +10,30 @@ const letters = "bcdfghjkmnpqrstvwxz"
 const base = letters.size
 const link_size = 14
 
-// A link spells its drawing's number times this prime, which is the largest that fits. A wrong
-// letter alters that by something that the prime doesn't divide.
+// A link spells a multiple of this prime, or else a multiple plus the mark. A wrong letter, or two
+// that are swapped, can't lead from either kind to either kind. Only some marks would do for that.
 const seal = 2099
+const mark = 21
 
-const least_wind = 5
+// Links were handed out when the wind went from 5 to 60, and have to open the same fairs. So the
+// winds are counted from 5 up to 100, and then from 1.
+const first_wind = 5
+const wind_count = 100
 
 // Each post can be set in three ways, so this is 3 to the 24th.
 const sign_patterns = 282_429_536_481
 
+// The drawings in those first 56 winds use up the multiples that fit in a link. The rest start
+// over, with the mark.
+const unmarked_count = 56 * stall_count * 2 * sign_patterns
+
 // No two drawings have the same number.
 pub fn Drawing.number(self) -> Int {
-  claim 0 <= result * seal < base.power(link_size)
+  claim 0 <= result < 2 * unmarked_count
   claim from_number(result) == self
 
-  settings = ((@wind - least_wind) * stall_count + @player) * 2 + Int(@are_rivals_resting)
+  wind_order = (@wind - first_wind).floor_mod(wind_count)
+  settings = (wind_order * stall_count + @player) * 2 + Int(@are_rivals_resting)
   settings * sign_patterns + pattern_of(@signs)
 }
 
@@ -32,9 +41,11 @@ fn from_number(number: Int) -> Drawing? {
   require number >= 0
 
   settings = number / sign_patterns
+  wind_order = settings / 2 / stall_count
+  if wind_order >= wind_count { return none }
   Drawing {
     signs: signs_in(number % sign_patterns),
-    wind: try Wind.of(settings / 2 / stall_count + least_wind),
+    wind: (wind_order + first_wind - 1) % wind_count + 1,
     player: settings / 2 % stall_count,
     are_rivals_resting: settings % 2 == 1,
   }
@@ -59,12 +70,29 @@ fn signs_in(pattern: Int) -> Signs {
   signs
 }
 
+fn sealed(number: Int) -> Int {
+  require 0 <= number < 2 * unmarked_count
+  claim 0 <= result < base.power(link_size) and unsealed(result) == number
+
+  if number < unmarked_count { number * seal } else { (number - unmarked_count) * seal + mark }
+}
+
+fn unsealed(value: Int) -> Int? {
+  multiple = value / seal
+  if multiple >= unmarked_count { return none }
+  match value % seal {
+    0 => multiple
+    drawing.mark => unmarked_count + multiple
+    else => none
+  }
+}
+
 // What follows the `#`.
 pub fn Drawing.link(self) -> Text {
   claim result.size == link_size and result.bytes.all(letter => letters.has(letter))
-  claim value_of(digits_in(result), base) == @number() * seal and is_sealed(digits_in(result))
+  claim value_of(digits_in(result), base) == sealed(@number()) and is_sealed(digits_in(result))
 
-  digits = numerals.write(@number() * seal, base, link_size)
+  digits = numerals.write(sealed(@number()), base, link_size)
   var link = ""
   for digit in digits { link.push(letters[digit]) }
 
@@ -78,7 +106,8 @@ fn digits_in(link: Str) -> List<Int> {
 }
 
 spec fn is_sealed(digits: [Int]) -> Bool {
-  digits.size == link_size and are_digits(digits, base) and value_of(digits, base) % seal == 0
+  left_over = value_of(digits, base) % seal
+  digits.size == link_size and are_digits(digits, base) and (left_over == 0 or left_over == mark)
 }
 
 pub fn from_link(link: Str) -> Drawing? {
@@ -87,8 +116,7 @@ pub fn from_link(link: Str) -> Drawing? {
 
   digits = digits_in(link)
   if digits.size != link_size or digits.has(-1) { return none }
-  sealed = numerals.read(digits, base)
-  if sealed % seal == 0 { from_number(sealed / seal) } else { none }
+  from_number(try unsealed(numerals.read(digits, base)))
 }
 
 pub proof fn a_link_gives_its_drawing(drawing: Drawing) {

@@ -8,9 +8,9 @@ must not panic
 const parts_per_ticket = 1_000_000
 const all_parts = ticket_count * parts_per_ticket
 
-// Each round shrinks the error by the wind's share. Even in the lightest wind, this many rounds
-// leave less than a twentieth of a ticket.
-const rounds = 300
+// Each round shrinks the error by the wind's share, so the lightest winds need more of them. This
+// many leave less than a twentieth of a ticket.
+fn rounds_for(wind: Wind) -> Int { max(300, 1500 / wind) }
 
 // Each stall's long-run share, in whole tickets.
 pub fn shares(signs: Signs, wind: Wind) -> Amounts {
@@ -18,7 +18,7 @@ pub fn shares(signs: Signs, wind: Wind) -> Amounts {
 
   exits = village.exits(signs)
   var parts = spread_evenly(all_parts)
-  for _ in 0..rounds { parts = after_one_hop(parts, exits, wind) }
+  for _ in 0..rounds_for(wind) { parts = after_one_hop(parts, exits, wind) }
 
   round_to_tickets(parts)
 }

@@ -65,8 +65,17 @@ test "each share is within a ticket of the exact answer" (signs: Signs, wind: Wi
   expect_exact(signs, wind)
 }
 
-test "so it is for two closed circles in the lightest wind, which settle slowest" {
-  expect_exact(signs_of([(0, 1), (1, 4), (4, 0), (3, 0), (7, 3), (8, 9), (9, 11), (11, 8)]), 5)
+test "so it is for two closed circles, which settle slowest, in every wind" {
+  signs = signs_of([(0, 1), (1, 4), (4, 0), (3, 0), (7, 3), (8, 9), (9, 11), (11, 8)])
+  for wind in 1..=100 { expect_exact(signs, wind) }
+}
+
+test "so it is for any signs in the lightest winds" (signs: Signs) {
+  for wind in 1..=5 { expect_exact(signs, wind) }
+}
+
+test "in a wind of 100, the signs make no difference" (signs: Signs) {
+  expect shares(signs, 100) == List.filled(4, 8334) + List.filled(8, 8333)
 }
 
 // The elimination is good to far better than a millionth of a ticket.

@@ -12,7 +12,7 @@ pub type Amounts = List<Size> where it.size == stall_count
 
 // Out of every hundred tickets that leave a stall, this many blow away to a fresh start. There's
 // always some wind, since without it the long-run shares could depend on where the tickets began.
-pub type Wind = Int where 5 <= it <= 60
+pub type Wind = Int where 1 <= it <= 100
 
 pub data Path { start: Stall, end: Stall }
 
