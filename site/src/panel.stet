@@ -92,8 +92,8 @@ view Controls() {
       <input
         type="range"
         aria-label="Wind"
-        min="5"
-        max="60"
+        min="1"
+        max="100"
         value={game.board.wind}
         on.input={game.set_wind(value)}
       />

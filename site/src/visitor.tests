@@ -101,6 +101,10 @@ pub fn ribbons_left(tab: BrowserTab) -> Text? { tab.attribute(css(".ribbons"), "
 // The player's stall, its place and what it's due.
 pub fn standing(tab: BrowserTab) -> List<Text> { tab.texts(css(".yours h2, .place, .due")) }
 
+pub fn is_due(tab: BrowserTab, tickets: Str) -> Bool {
+  tab.texts(css(".due")) == ["Due {tickets} tickets in the long run"]
+}
+
 // Every sign, by what its post's menu says.
 pub fn signs_shown(tab: BrowserTab) -> List<Text> {
   List

@@ -1,0 +1,121 @@
+// The page at both ends of the wind's slider.
+import test_tabs { BrowserTab, css, role, wait }
+import ./visitor {
+  column, draw_farm, figures, is_due, open_address, open_fair, pause_at, point_sign, ribbons_left,
+  signs_shown, standing,
+}
+
+fn wind_is(tab: BrowserTab, percent: Int) -> Bool {
+  tab.texts(css(".wind span")) == ["The wind takes {percent}%"]
+}
+
+test "the keys take the wind down to 1% and up to 100%, a percent at a press, and no further"
+    with test_tabs {
+  set_time_limit(6m)
+  tab = open_fair()
+  tab.click("Pause")
+  expect wind_is(tab, 15) and is_due(tab, "1,438")
+
+  tab.focus("Wind")
+  for presses in 1..=16 {
+    tab.press("left")
+    expect wind_is(tab, max(15 - presses, 1))
+  }
+
+  for presses in 1..=101 {
+    tab.press("right")
+    expect wind_is(tab, min(1 + presses, 100))
+  }
+}
+
+test "a mouse or a finger drags the wind to either end" with test_tabs {
+  set_time_limit(6m)
+  tab = open_fair(width: 320, height: 568)
+  tab.click("Pause")
+  slider = tab.bounding_box("Wind")
+  (middle, down) = (slider.width / 2.0, slider.height / 2.0)
+  for (end, percent) in [(1.0, 1), (slider.width - 1.0, 100)] {
+    tab.point_at("Wind", middle, down)
+    tab.pointer_down()
+    tab.point_at("Wind", end, down)
+    tab.pointer_up()
+    expect wind_is(tab, percent)
+  }
+
+  for (end, percent) in [(1.0, 1), (slider.width - 1.0, 100)] {
+    tab.finger_down("Wind", middle, down)
+    tab.finger_move("Wind", end, down)
+    tab.finger_up()
+    expect wind_is(tab, percent)
+  }
+}
+
+fn farm_as_coconut_shy(wind: Str) -> BrowserTab {
+  tab = open_fair()
+  draw_farm(tab)
+  tab.click("Play as Coconut Shy")
+  tab.type("Wind", wind)
+  tab
+}
+
+test "in a gale, three signs from quiet stalls beat a circle" with test_tabs {
+  set_time_limit(6m)
+  tab = farm_as_coconut_shy("75")
+  expect standing(tab) == ["Coconut Shy", "2nd", "Due 12,209 tickets in the long run"]
+  expect column(tab, 1)[0] == "Tombola" and figures(tab, 3)[0] == 12_403
+
+  tab.type("Wind", "80")
+  expect standing(tab) == ["Coconut Shy", "1st", "Due 11,636 tickets in the long run"]
+  expect column(tab, 1)[1] == "Tombola" and figures(tab, 3)[1] == 11_437
+}
+
+test "in a near calm, each stall down a chain has more than the one before" with test_tabs {
+  set_time_limit(6m)
+  tab = farm_as_coconut_shy("100")
+  point_sign(tab, "Tombola and Fiddlers", "No sign")
+  tab.type("Wind", "1")
+  expect column(tab, 1)[..4] == ["Fiddlers", "Hot Pies", "Tombola", "Coconut Shy"]
+  expect figures(tab, 3) == [23_045, 19_866, 16_654, 13_411] + List.filled(8, 3378)
+  expect tab.texts(css(".place")) == ["4th"]
+}
+
+// The table is sorted by its rings, so its order may change.
+fn heaps_by_name(tab: BrowserTab) -> List<(Text, Int)> {
+  (names, heaps) = (column(tab, 1), figures(tab, 2))
+  List.filled_by(12, row => (names[row], heaps[row])).sorted()
+}
+
+test "going to both ends and back alters no sign, ribbon, entry or heap" with test_tabs {
+  set_time_limit(12m)
+  tab = open_fair()
+  tab.click("Pause")
+  point_sign(tab, "Puppets and Tombola", "Puppets → Tombola")
+  expect is_due(tab, "3,440")
+  for has_entered in [false, true] {
+    if has_entered { pause_at(tab, 25) }
+    wait(250ms)
+    before = (signs_shown(tab), heaps_by_name(tab), standing(tab), tab.texts(css(".entry")))
+    for wind in ["100", "1", "15"] {
+      tab.type("Wind", wind)
+      wait(250ms)
+    }
+
+    expect (signs_shown(tab), heaps_by_name(tab), standing(tab), tab.texts(css(".entry"))) == before
+    expect ribbons_left(tab) == "4 ribbons left"
+    expect (tab.texts(css(".entry")) == ["Your entry is Cider Press"]) == has_entered
+  }
+}
+
+test "a fair that's drawn at either end opens from its link" with test_tabs {
+  set_time_limit(12m)
+  for wind in [1, 100] {
+    author = farm_as_coconut_shy("{wind}")
+    drawn = standing(author)
+    author.click("Open the fair")
+    visitor = open_address(author.address())
+    expect wind_is(visitor, wind) and standing(visitor) == drawn
+    expect signs_shown(visitor) == signs_shown(author)
+    author.close()
+    visitor.close()
+  }
+}
