@@ -27,12 +27,18 @@ pub fn hint(board: Board) -> Choice? {
 pub data Source { from: Stall?, tickets: Int }
 
 // Splits the player's share by how the tickets arrive, largest first. The wind gets what rounding
-// leaves over.
+// leaves over, and a stall that sends none is left out.
 pub fn sources(board: Board) -> List<Source> {
+  claim every source in result { source.from is none or source.tickets > 0 }
+  claim if board.wind == 100 {
+    result == [Source { from: none, tickets: board.shares[board.player] }]
+  }
+
   var found = List<Source>()
   for from, exits in village.exits(board.signs) {
     if not exits.has(board.player) { continue }
-    found.push(Source { from, tickets: board.shares[from] * (100 - board.wind) / 100 / exits.size })
+    tickets = board.shares[from] * (100 - board.wind) / 100 / exits.size
+    if tickets > 0 { found.push(Source { from, tickets }) }
   }
 
   by_signs = found.sum(source => source.tickets)

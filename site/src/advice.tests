@@ -72,3 +72,21 @@ test "the wind's part is a twelfth of all that blows away" (
   expect (F64(by_wind.tickets) - blown / 12.0).abs() < 14.0
   expect found.sum(source => source.tickets) == board.shares[player]
 }
+
+test "in a wind of 100 there's no hint, and the wind is the only source" (
+  signs: Signs,
+  player: Stall,
+) {
+  board = Board(signs, player, 100)
+  expect hint(board) is none
+  expect sources(board) == [Source { from: none, tickets: board.shares[player] }]
+}
+
+test "in any other wind, every stall that points to the player's is a source" (
+  signs: Signs,
+  player: Stall,
+) {
+  pointing = village.exits(signs).count(exits => exits.has(player))
+  found = sources(Board(signs, player, each(1, 15, 99)))
+  expect found.size == pointing + 1 and found.all(source => source.tickets > 0)
+}

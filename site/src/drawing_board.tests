@@ -1,7 +1,7 @@
 import test_tabs { BrowserTab, TestColor, css, open_tab, role, wait }
 import ./helpers { farm }
 import ./visitor {
-  brightness, color_on_green, column, draw_farm, farm_as_shown, figures, is_due, is_magenta, look,
+  brightness, color_on_green, column, draw_farm, farm_as_shown, figures, is_due, is_magenta, light_on_cord, look,
   next_result, open_address, open_fair, pause_at, point_sign, ribbons_left, shows_sign,
   sign_between, signs_shown, standing, touch_green,
 }
@@ -35,11 +35,6 @@ test "a drawing starts from the fair as it stands, and Undo and Cancel go back t
   tab.click("Signpost between Puppets and Tombola")
   tab.click("Untie the ribbon")
   expect is_due(tab, "1,438")
-}
-
-// The most light along the cord that would hang from Hot Pies' tent to Fiddlers'.
-fn light_on_cord(tab: BrowserTab) -> Int {
-  [-12.0, -11.0, -10.0, -9.0, -8.0].map(x => brightness(color_on_green(tab, x, 38.0))).max() else 0
 }
 
 test "the farm can be drawn, and three minutes bring no rival, warden or bell" with test_tabs {

@@ -171,6 +171,7 @@ pub fn untie_all() {
 pub fn give_hint() {
   match advice.hint(@board) {
     some(choice) => (@open_post, @tried_way, @hinted_way) = (choice.id, choice.way, choice.way)
+    none if @board.wind == 100 => toasts.show("The wind takes every ticket, so no sign matters.")
     none if @is_drawing => toasts.show("No single change would help.")
     none => toasts.show("No single change would help. Try untying a ribbon.")
   }

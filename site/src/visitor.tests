@@ -79,6 +79,11 @@ pub fn shows_sign(tab: BrowserTab, from: Stall, to: Stall) -> Bool {
   barbs.all(barb => barb.r > 160 and barb.g > 150)
 }
 
+// The most light along the cord that would hang from Hot Pies' tent to Fiddlers'.
+pub fn light_on_cord(tab: BrowserTab) -> Int {
+  [-12.0, -11.0, -10.0, -9.0, -8.0].map(x => brightness(color_on_green(tab, x, 38.0))).max() else 0
+}
+
 pub fn is_gold(color: TestColor) -> Bool {
   color.r > 170 and color.g > 130 and color.b < color.r * 2 / 3
 }

@@ -1,8 +1,8 @@
 // The page at both ends of the wind's slider.
 import test_tabs { BrowserTab, css, role, wait }
 import ./visitor {
-  column, draw_farm, figures, is_due, open_address, open_fair, pause_at, point_sign, ribbons_left,
-  signs_shown, standing,
+  column, draw_farm, figures, is_due, light_on_cord, look, open_address, open_fair, pause_at,
+  point_sign, ribbons_left, sign_between, signs_shown, standing,
 }
 
 fn wind_is(tab: BrowserTab, percent: Int) -> Bool {
@@ -67,6 +67,37 @@ test "in a gale, three signs from quiet stalls beat a circle" with test_tabs {
   tab.type("Wind", "80")
   expect standing(tab) == ["Coconut Shy", "1st", "Due 11,636 tickets in the long run"]
   expect column(tab, 1)[1] == "Tombola" and figures(tab, 3)[1] == 11_437
+}
+
+const no_sign_matters = "The wind takes every ticket, so no sign matters."
+
+test "at 100% the farm's stalls all tie, only the wind feeds them, and the bunting stays"
+    with test_tabs {
+  set_time_limit(6m)
+  tab = farm_as_coconut_shy("99")
+  expect tab.has_text(css(".sources"), "from Ices")
+
+  tab.type("Wind", "100")
+  expect figures(tab, 3) == List.filled(4, 8334) + List.filled(8, 8333)
+  expect standing(tab) == ["Coconut Shy", "joint 1st", "Due 8,333 tickets in the long run"]
+  expect tab.texts(css(".sources")) == ["8,333 from the wind"]
+  look(tab)
+  expect light_on_cord(tab) > 150
+
+  tab.click("Hint")
+  expect tab.is_visible(no_sign_matters) and not tab.is_visible(css(".post-menu"))
+}
+
+test "in a fair at 100%, a sign can be set, and Hint says that none matters" with test_tabs {
+  set_time_limit(6m)
+  tab = open_fair()
+  tab.type("Wind", "100")
+  point_sign(tab, "Puppets and Tombola", "Puppets → Tombola")
+  expect sign_between(tab, "Puppets and Tombola") == "Puppets → Tombola"
+  expect ribbons_left(tab) == "4 ribbons left" and is_due(tab, "8,333")
+
+  tab.click("Hint")
+  expect tab.is_visible(no_sign_matters) and tab.count(css(".toast")) == 1
 }
 
 test "in a near calm, each stall down a chain has more than the one before" with test_tabs {
