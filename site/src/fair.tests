@@ -218,3 +218,20 @@ test "while a drawn fair's rivals rest, the warden stays away" {
   expect fair.board.signs == altered and altered != farm(4).signs
   expect not fair.news.any(news => news.event == :drawing_put_back)
 }
+
+test "in a wind of 100, every ticket is blown and no rival moves, before the warden or after" {
+  set_time_limit(120s)
+  var fair = Fair(7)
+  fair.board.set_wind(100)
+  run_for(edit fair, warden_delay)
+  for _ in 0..2 {
+    signs = copy fair.board.signs
+    run_for(edit fair, raffle_steps - 1)
+    expect fair.board.signs == signs and fair.crowd.tickets.all(ticket => ticket.is_blown)
+
+    fair.step()
+    expect fair.board.signs != signs and fair.news[0].event == :repainted
+  }
+
+  expect fair.prizes.sum() == 2 and not fair.news.any(news => news.event is :moved(_))
+}

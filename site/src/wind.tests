@@ -1,8 +1,11 @@
 // The page at both ends of the wind's slider.
 import test_tabs { BrowserTab, css, role, wait }
+import ./fair { Fair }
+import ./stalls
+import ./village { Sign }
 import ./visitor {
-  column, draw_farm, figures, is_due, light_on_cord, look, open_address, open_fair, pause_at,
-  point_sign, ribbons_left, sign_between, signs_shown, standing,
+  color_by_post, column, draw_farm, next_result, figures, is_due, light_on_cord, look, open_address,
+  open_fair, pause_at, point_sign, ribbons_left, sign_between, signs_shown, standing,
 }
 
 fn wind_is(tab: BrowserTab, percent: Int) -> Bool {
@@ -98,6 +101,48 @@ test "in a fair at 100%, a sign can be set, and Hint says that none matters" wit
 
   tab.click("Hint")
   expect tab.is_visible(no_sign_matters) and tab.count(css(".toast")) == 1
+}
+
+// A stream has the color of the stall that it left, along half of the path by the signpost or more.
+// Bunting and blown tickets cover less.
+fn has_stream(tab: BrowserTab, sign: Sign) -> Bool {
+  (red, green, blue) = stalls.css_channels(sign.from)
+  colored = [-5.0, -4.5, -4.0, -3.5, 3.5, 4.0, 4.5, 5.0].count(along => {
+    color = color_by_post(tab, sign.from, sign.to, F32(along), 0)
+    (color.r - Int(red)).abs() + (color.g - Int(green)).abs() + (color.b - Int(blue)).abs() < 110
+  })
+
+  colored >= 4
+}
+
+// A few of this fair's 22 streams are too thin to count.
+fn count_streams(tab: BrowserTab) -> Int {
+  look(tab)
+  var count = 0
+  for id, way in Fair(7).board.signs {
+    if village.sign_on(id, way) is some(sign) and has_stream(tab, sign) { count += 1 }
+  }
+
+  count
+}
+
+test "at 100% no rival moves and no stream runs, but the bell and the warden go on" with test_tabs {
+  set_time_limit(12m)
+  tab = open_fair()
+  tab.type("Wind", "100")
+  expect count_streams(tab) >= 15
+  signs = signs_shown(tab)
+
+  pause_at(tab, 10)
+  expect signs_shown(tab) == signs and count_streams(tab) == 0
+  expect tab.texts(css(".news li")) == ["The rivals are eyeing the signposts."]
+  out_of_place = tab.texts(css(".out-of-place"))[0].strip_suffix(" out of place")?.to_int()
+  expect out_of_place is some(count) and count < 1000
+
+  expect next_result(tab) is [result] and result.ends_with(" wins the raffle")
+  wait(6s)
+  expect tab.texts(css(".news li"))[0] == "The warden repaints the signs for a new raffle."
+  expect signs_shown(tab) != signs
 }
 
 test "in a near calm, each stall down a chain has more than the one before" with test_tabs {
