@@ -78,7 +78,9 @@ h2 { margin: 0; font-size: 1.2rem; }
 .yours { display: grid; gap: 0.3rem; padding: 0.6rem 0.8rem; border: 1px solid #fff2; border-radius: 0.6rem; background: #ffffff08; }
 .yours.first { border-color: var(--gold); background: #ffce5c14; }
 .yours .row { --gap: 0.4rem; }
-.sources { min-height: 2.6em; font-size: 0.85em; line-height: 1.3; }
+.sources-room { display: grid; min-height: 2.6em; font-size: 0.85em; line-height: 1.3; }
+.sources-room::after { content: attr(data-room); visibility: hidden; }
+.sources, .sources-room::after { grid-area: 1 / 1; }
 .place { font: 700 1.5rem/1 var(--font-heading); color: var(--gold); }
 .ribbons { display: flex; font-size: 1.25rem; color: var(--gold); }
 .ribbons .used { color: #fff3; }
@@ -93,7 +95,7 @@ h2 { margin: 0; font-size: 1.2rem; }
 
 .controls { display: grid; gap: 0.5rem; }
 .wind { display: flex; align-items: center; }
-.wind span { flex: 0 0 9rem; }
+.wind span { flex: 0 0 9rem; min-width: 0; white-space: nowrap; }
 .wind input { flex: 1; min-width: 0; }
 
 .news { flex: 1 0 5.5rem; contain: size; overflow: hidden; margin: 0; padding: 0.6rem 0 0; list-style: none; border-top: 1px solid #fff1; font-size: 0.93em; line-height: 1.35; color: #98a1aa; mask: linear-gradient(#000 70%, #0000); }

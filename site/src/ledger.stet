@@ -35,7 +35,9 @@ pub view Ledger() {
   )
 
   <section class="ledger">
-    <data_table.Table table={@table} label="The stalls" cards={false}>
+    // A new wind reorders the rows. If they were moved and not made afresh, a short window would
+    // scroll to follow its top one, and take the wind's slider away from the finger that's on it.
+    <data_table.Table key={game.board.wind} table={@table} label="The stalls" cards={false}>
       view cell(entry, field) {
         match field {
           "name" => <span class.mine={entry.stall == game.board.player}>

@@ -2,7 +2,7 @@
 import icons { Icon }
 import ./about { About }
 import ./advice
-import ./board { ribbon_count }
+import ./board { Board, ribbon_count }
 import ./crier { NewsList }
 import ./drawing_board { DrawingTools }
 import ./game
@@ -64,7 +64,9 @@ view YourStall() {
       </b>
     </div>
     <p class="due">"Due {game.board.shares[@player].with_commas()} tickets in the long run"</p>
-    <p class="sources muted">{words.sources(advice.sources(game.board))}</p>
+    <div class="sources-room" data-room={sources_to_fit(game.board)}>
+      <p class="sources muted">{words.sources(advice.sources(game.board))}</p>
+    </div>
     <div class="row">
       if not game.is_drawing {
         <span class="ribbons" role="img" aria-label="{@spare.with_noun("ribbon", "ribbons")} left">
@@ -83,6 +85,14 @@ view YourStall() {
       }
     </div>
   </section>
+}
+
+// In a gale the sources' figures get short, and at last their stalls go unnamed. The line keeps the
+// room that it takes in a near calm, or the wind's slider would jump as it was moved.
+fn sources_to_fit(take board: Board) -> Text {
+  if board.wind <= 60 { return "" }
+  board.set_wind(1)
+  words.sources(advice.sources(board))
 }
 
 view Controls() {

@@ -195,3 +195,35 @@ test "a fair that's drawn at either end opens from its link" with test_tabs {
     visitor.close()
   }
 }
+
+// Coconut Shy and Tombola have so many sources that their line wraps more than the others'. A tall
+// window has larger type, and a short one has the table's rows at its top edge as they change
+// places.
+test "at 320 pixels across, the wind's words are on one line, and the slider stays where it is"
+    with test_tabs {
+  set_time_limit(12m)
+  tab = open_fair(width: 320, height: each(400, 568, 900))
+  tab.click("Pause")
+  for stall in 0..village.stall_count {
+    tab.click("Play as {stalls.name(stall)}")
+    tab.type("Wind", "1")
+    boxes = tab.bounding_boxes(css(".yours, .wind span, .wind input"))
+    for wind in ["99", "100", "1", "100"] {
+      tab.type("Wind", wind)
+      expect tab.bounding_boxes(css(".yours, .wind span, .wind input")) == boxes
+    }
+
+    expect wind_is(tab, 100) and boxes[1].height < 25.0
+    expect not tab.overflows_horizontally(css("html, .wind, .wind span"))
+  }
+}
+
+test "the table keeps the order that was chosen for it as the wind changes" with test_tabs {
+  set_time_limit(6m)
+  tab = open_fair()
+  tab.click("Stall")
+  for wind in ["100", "1"] {
+    tab.type("Wind", wind)
+    expect column(tab, 1)[..3] == ["Candyfloss", "Cider Press", "Coconut Shy"]
+  }
+}
