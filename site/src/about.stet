@@ -36,6 +36,11 @@ view Explanation() {
     "PageRank: a sign from a busy stall is worth more than many from quiet ones."
   </p>
   <p>
+    <b>"Try both ends of the wind. "</b>
+    "In a near calm the signs are almost everything, though the heaps are slow to settle. In a gale, "
+    "many signs from quiet stalls beat a few from busy ones, and at 100% the signs count for nothing."
+  </p>
+  <p>
     <b>"Rivals scheme. "</b>
     "A rival alters its own signs only when that will grow its ring. Soon they close circles, hung "
     "with bunting, that pass tickets round and never out."

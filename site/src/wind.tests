@@ -227,3 +227,11 @@ test "the table keeps the order that was chosen for it as the wind changes" with
     expect column(tab, 1)[..3] == ["Candyfloss", "Cider Press", "Coconut Shy"]
   }
 }
+
+test "How it works says what the two ends show" with test_tabs {
+  set_time_limit(6m)
+  tab = open_fair()
+  tab.click("How it works")
+  expect tab.has_text(role(:dialog), "In a near calm the signs are almost everything")
+  expect tab.has_text(role(:dialog), "at 100% the signs count for nothing")
+}
