@@ -54,6 +54,11 @@ pub spec fn is_due_move(before: Ticket, after: Ticket, age: Batch, exits: Exits)
   }
 }
 
+// Of the tickets that have just set off, none follows a sign.
+pub spec fn Crowd.are_all_leavers_blown(self) -> Bool {
+  every id: TicketId { @age_of(id) != 0 or @tickets[id].is_blown }
+}
+
 // One batch sets off, and the one that set off `flight_steps` ago lands.
 pub fn Crowd.step(edit self, exits: Exits, wind: Wind, edit rng: Rng) {
   claim @turn == (old @turn + 1) % round_steps
@@ -61,12 +66,15 @@ pub fn Crowd.step(edit self, exits: Exits, wind: Wind, edit rng: Rng) {
     is_due_move((old @tickets)[id], @tickets[id], @age_of(id), exits)
   }
 
+  claim if wind == 100 { @are_all_leavers_blown() }
+
   @turn = (@turn + 1) % round_steps
   landing = (@turn + round_steps - flight_steps) % round_steps
   for offset in 0..batch_size {
     invariant every id: TicketId {
       if id % batch_size < offset {
         is_due_move((old @tickets)[id], @tickets[id], @age_of(id), exits)
+          and (wind < 100 or @age_of(id) != 0 or @tickets[id].is_blown)
       } else {
         @tickets[id] == (old @tickets)[id]
       }
@@ -92,7 +100,7 @@ fn Crowd.send_off(edit self, id: TicketId, exits: Exits, wind: Wind, edit rng: R
 // A ticket follows one of its stall's signs, unless the wind takes it or there are none.
 fn choose_flight(stall: Stall, exits: [Stall], wind: Wind, edit rng: Rng) -> Ticket {
   claim result.stall == stall
-  claim result.is_blown or exits.has(result.bound_for)
+  claim result.is_blown or (wind < 100 and exits.has(result.bound_for))
 
   if exits.is_empty() or rng.below(100) < wind {
     return Ticket { stall, bound_for: rng.below(stall_count), is_blown: true }

@@ -163,9 +163,24 @@ proof fn a_wrong_letter_is_caught(link: Str, copied: Str, at: Int) {
 }
 
 proof fn a_wrong_digit_breaks_the_seal(one: [Int], other: [Int], at: Int) {
-  require 0 <= at < one.size == other.size and are_digits(one, base) and are_digits(other, base)
-  require differ_only_at(one, other, at)
-  claim (value_of(one, base) - value_of(other, base)) % seal != 0
+  require 0 <= at < link_size and one.size == link_size and other.size == link_size
+  require are_digits(one, base) and are_digits(other, base) and differ_only_at(one, other, at)
+  claim not (is_sealed(one) and is_sealed(other))
 
-  if at > 0 { a_wrong_digit_breaks_the_seal(one[1..], other[1..], at - 1) }
+  a_wrong_digit_adds_its_worth(one, other, at)
+  no_slip_is_a_seal_or_a_mark(one[at] - other[at], at)
+}
+
+proof fn a_wrong_digit_adds_its_worth(one: [Int], other: [Int], at: Int) {
+  require 0 <= at < one.size == other.size and differ_only_at(one, other, at)
+  claim value_of(one, base) - value_of(other, base) == (one[at] - other[at]) * base.power(at)
+
+  if at > 0 { a_wrong_digit_adds_its_worth(one[1..], other[1..], at - 1) }
+}
+
+proof fn no_slip_is_a_seal_or_a_mark(slip: Int, at: Int) {
+  require slip != 0 and -base < slip < base and 0 <= at < link_size
+
+  spec left_over = (slip * base.power(at)).floor_mod(seal)
+  claim left_over != 0 and left_over != mark and left_over != seal - mark
 }

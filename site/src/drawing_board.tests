@@ -1,9 +1,9 @@
 import test_tabs { BrowserTab, TestColor, css, open_tab, role, wait }
 import ./helpers { farm }
 import ./visitor {
-  brightness, color_on_green, column, draw_farm, farm_as_shown, figures, is_due, is_magenta, light_on_cord, look,
-  next_result, open_address, open_fair, pause_at, point_sign, ribbons_left, shows_sign,
-  sign_between, signs_shown, standing, touch_green,
+  brightness, color_on_green, column, draw_farm, farm_as_shown, figures, is_due, is_magenta,
+  light_on_cord, look, next_result, open_address, open_fair, pause_at, point_sign, ribbons_left,
+  shows_sign, sign_between, signs_shown, standing, touch_green,
 }
 
 // The clock, the entry, the ribbons and the news.

@@ -65,6 +65,8 @@ pub fn Easel.step(edit self) {
     )
   }
 
+  claim if @board.wind == 100 { @crowd.are_all_leavers_blown() }
+
   @crowd.step(village.open_exits(@board.signs, @gust), @board.wind, edit @rng)
   @steps += 1
 }

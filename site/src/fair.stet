@@ -147,6 +147,8 @@ pub fn Fair.step(edit self) {
     }
   }
 
+  claim if @board.wind == 100 { @crowd.are_all_leavers_blown() }
+
   // Nothing else moves a ticket, such as the bell or the warden.
   claim every id: TicketId {
     is_due_move((old @crowd).tickets[id], @crowd.tickets[id], @crowd.age_of(id), old @open_exits())

@@ -15,12 +15,26 @@ fn rounds_for(wind: Wind) -> Int { max(300, 1500 / wind) }
 // Each stall's long-run share, in whole tickets.
 pub fn shares(signs: Signs, wind: Wind) -> Amounts {
   claim result.sum() == ticket_count
+  claim if wind == 100 {
+    every share in result { 8333 <= share <= 8334 }
+  }
 
   exits = village.exits(signs)
   var parts = spread_evenly(all_parts)
-  for _ in 0..rounds_for(wind) { parts = after_one_hop(parts, exits, wind) }
+  for _ in 0..rounds_for(wind) {
+    invariant parts.sum() == all_parts and (wind < 100 or is_even(parts))
+
+    parts = after_one_hop(parts, exits, wind)
+  }
 
   round_to_tickets(parts)
+}
+
+// Each stall has between 8,333 and 8,334 tickets.
+spec fn is_even(parts: Amounts) -> Bool {
+  every stall: Stall {
+    8333 * parts_per_ticket <= parts[stall] <= 8334 * parts_per_ticket
+  }
 }
 
 // Where the tickets are expected to be once each has moved. Whatever doesn't follow a sign is blown
@@ -28,15 +42,18 @@ pub fn shares(signs: Signs, wind: Wind) -> Amounts {
 fn after_one_hop(parts: Amounts, exits: Exits, wind: Wind) -> Amounts {
   proved require parts.sum() == all_parts
   claim result.sum() == all_parts
+  claim if wind == 100 { is_even(result) }
 
   var next: Amounts = List.filled(stall_count, 0), blown = 0
   for stall, held in parts {
     invariant blown >= 0 and next.sum() + blown == parts[..stall].sum()
+    invariant wind < 100 or next == List.filled(stall_count, 0)
 
     ways_out = exits[stall]
     each_way = if ways_out.is_empty() { 0 } else { held * (100 - wind) / 100 / ways_out.size }
     for done, exit in ways_out {
       invariant next.sum() + blown == parts[..stall].sum() + each_way * done
+      invariant wind < 100 or next == List.filled(stall_count, 0)
 
       next[exit] += each_way
     }

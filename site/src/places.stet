@@ -1,5 +1,6 @@
 // Ranks the stalls by their rings. Rounding can part equal shares by a ticket, so rings that close
 // tie. Ties carry on: a stall that ties with any one of a group is in that group.
+import ./board { Board }
 import ./village { Amounts, Stall, stall_count }
 
 must not panic
@@ -53,4 +54,10 @@ pub proof fn places_go_by_ring(rings: Amounts, one: Stall, other: Stall) {
 // A larger ring never has a worse place, and nor has one that's a ticket short.
 pub proof fn rounding_never_decides_a_place(rings: Amounts, one: Stall, other: Stall) {
   claim if rings[one] >= rings[other] - 1 { place_of(rings, one) <= place_of(rings, other) }
+}
+
+pub proof fn all_are_joint_first_in_a_full_wind(board: Board, stall: Stall) {
+  claim if board.wind == 100 {
+    place_of(board.shares, stall) == 1 and is_joint(board.shares, stall)
+  }
 }

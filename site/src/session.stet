@@ -56,6 +56,8 @@ pub fn Session.pace(self) -> Pace {
 // ## Controls that work on both
 
 pub fn Session.step(edit self) {
+  claim if @board().wind == 100 { @crowd().are_all_leavers_blown() }
+
   if edit @easel is some(easel) { easel.step() } else { @fair.step() }
 }
 
@@ -64,6 +66,11 @@ pub fn Session.set_pace(edit self, pace: Pace) {
 }
 
 pub fn Session.set_wind(edit self, wind: Wind) {
+  // It alters no sign, ribbon or entry, and moves no ticket.
+  claim @board().wind == wind and @board().signs == (old self).board().signs
+  claim identical(@board().ribbons, (old self).board().ribbons) and @fair.entry == (old @fair).entry
+  claim identical(@crowd(), (old self).crowd())
+
   if edit @easel is some(easel) { easel.set_wind(wind) } else { @fair.board.set_wind(wind) }
 }
 
