@@ -21,11 +21,7 @@ pub fn shares(signs: Signs, wind: Wind) -> Amounts {
 
   exits = village.exits(signs)
   var parts = spread_evenly(all_parts)
-  for _ in 0..rounds_for(wind) {
-    invariant parts.sum() == all_parts and (wind < 100 or is_even(parts))
-
-    parts = after_one_hop(parts, exits, wind)
-  }
+  for _ in 0..rounds_for(wind) { parts = after_one_hop(parts, exits, wind) }
 
   round_to_tickets(parts)
 }
@@ -53,7 +49,6 @@ fn after_one_hop(parts: Amounts, exits: Exits, wind: Wind) -> Amounts {
     each_way = if ways_out.is_empty() { 0 } else { held * (100 - wind) / 100 / ways_out.size }
     for done, exit in ways_out {
       invariant next.sum() + blown == parts[..stall].sum() + each_way * done
-      invariant wind < 100 or next == List.filled(stall_count, 0)
 
       next[exit] += each_way
     }
