@@ -58,3 +58,66 @@ All three are small.
 - **The slider still jumps between its ends,** by 15 to 18 pixels, for a few stalls on some screens.
   In `/#7` as Fortunes, on a touch screen at 320 × 568, it's 18 pixels lower from 5% to 99% than at
   1% or 100%. The ticket asked only that the two ends match.
+
+## 2027-01-09, second review, at 919ba6e
+
+The code hasn't changed since the review above, so its findings stand and aren't repeated.
+
+### What was tried
+This review looked at the page around the rules. The built site was driven in Chromium, with a
+software GPU, and with touch and high contrast emulated. It was tried in 24 window sizes, most of them
+short or nearly square, and with the panel scrolled while the fair ran. None of this found a fault:
+- The GPU was taken away with a menu open, and on a tipped drawing board that was then canceled.
+- A ribbon's menu was left open through the rivals, a bell and the warden.
+- The table was sorted by each column, and Cancel and Hint were pressed twice on five screens.
+- The page was left and returned to by Back, and was opened 5,120 pixels across.
+- A rival's gain doesn't float up again after Cancel, or when the screen is turned.
+
+### Bugs
+No figure was wrong, and no ticket or ribbon was lost.
+
+1. **On a small phone held sideways, tapping a signpost changes your stall.**
+   - Input: open `/#7` on a touch screen at 667 × 331, which is a 667 × 375 phone less a browser's
+     bar. Tap the middle of the post between Coconut Shy and Tombola.
+   - Right: its menu opens. README.md says that each name and signpost can be pressed, on a phone too.
+   - Seen: no menu opens, and you're playing Coconut Shy in place of Cider Press. Three of the 24
+     posts choose a stall there, five at 640 × 304, and nine at 568 × 320, where names hide some of
+     the signs. All 24 work at 667 × 375 and at 640 × 360.
+2. **In a small window that's a little wider than it's tall, the green shrinks to nothing.**
+   - Input: open `/#7` at 412 × 380 or 360 × 340, as on half of a phone's split screen. Or open it
+     at 320 × 256, which is a 1,280 × 1,024 window zoomed to 400%.
+   - Right: the village can be seen and pressed, as it can at 320 × 568. README.md speaks of screens
+     from 320 pixels across.
+   - Seen: at 412 the green is 52 pixels wide, with the names piled on each other. At 360 and at 320
+     it has no width, and nothing says that it's missing, though the panel says "Press a signpost".
+3. **On "Untie the ribbon", the dashed rings show what "No sign" would do.**
+   - Input: open `/#7`, pause at once, and tie Puppets → Tombola. Open that post again, and go down
+     its menu to "Untie the ribbon", by the mouse or the down arrow.
+   - Right: the dashed rings show the effect of untying, or aren't drawn. Untying costs Cider Press
+     2,002 tickets, and takes Puppets' ring from 11,909 to 27,135.
+   - Seen: "No sign −155" stays marked in gold, and its dashed rings stay, close to the present
+     ones. So a choice that loses more than half of your share looks nearly harmless.
+4. **On a phone held sideways, the panel scrolls by itself when a rival moves.**
+   - Input: open `/#7` on a touch screen at 844 × 390, scroll the panel to its end, and touch nothing
+     for twenty seconds.
+   - Right: the slider and the pace buttons stay where they are, as they do at 320 × 568.
+   - Seen: they jump down 25 pixels at about 0:55, and again at about 0:50. Pause is 30 pixels tall,
+     and "The wind takes 15%" is then where it was. With the table sorted by Heap, and in a hurry,
+     they move 98 pixels in twenty seconds, which takes Pause almost off the screen.
+5. **In high contrast, the choice that a hint marks can't be read, and spent ribbons look spare.**
+   - Input: with `forced-colors: active`, as in a Windows contrast theme, open `/#7` and pause. Press
+     Hint, take its choice, and press Hint again.
+   - Right: "Fortunes → Cider Press" can be read, and four of the five ribbons look spare.
+   - Seen: its words are white on pale cream in a light theme, and black on dark brown in a dark
+     one. All five ribbons look the same.
+
+### For the owner to decide
+- **A hint can cost you first place.** README.md says to try for first, and that Hint finds "the best
+  single change", but it goes by tickets alone. In `/#mccvmtjtbxfkqf`, Puppets is 1st, and taking the
+  hint gains 2,482 tickets and leaves it 3rd. In a separate model that followed hints in 150
+  villages, 44 of 2,753 lowered the player's place. Should the menu give the place too?
+- **A hint can be only rounding.** In `/#fqdqtqdmsskxqf`, it offers "No sign +1", which takes a ribbon
+  and leaves Tombola's true share as it was. In that model, 17 of the hints were like this.
+- **On an upright phone, a hint's post can be out of view.** In `/#7` at 390 × 664, scroll Hint to the
+  middle of the screen and tap it. Its menu opens over the panel's heading, while its post and nearly
+  all of the green are above the screen. Should the page scroll to them?
