@@ -1,9 +1,10 @@
 import test_tabs { BrowserTab, TestColor, css, open_tab, role, wait }
+import ./drawing { Drawing }
 import ./helpers { farm }
 import ./visitor {
-  brightness, color_on_green, column, draw_farm, farm_as_shown, figures, is_due, is_magenta,
-  light_on_cord, look, next_result, open_address, open_fair, pause_at, point_sign, ribbons_left,
-  shows_sign, sign_between, signs_shown, standing, touch_green,
+  Pointer, brightness, color_on_green, column, draw_farm, farm_as_shown, figures, is_due,
+  is_magenta, light_on_cord, look, next_result, open_address, open_fair, open_paused, pause_at,
+  point_sign, ribbons_left, shows_sign, sign_between, signs_shown, standing, touch_green,
 }
 
 // The clock, the entry, the ribbons and the news.
@@ -307,6 +308,26 @@ test "on a phone, a fair can be drawn by touch, and the badge stays in view" wit
   tab.tap("Open the fair")
   expect tab.texts(css(".yours h2, .place")) == ["Cider Press", "1st"]
   expect tab.texts(role(:timer)) == ["1:07"]
+}
+
+test "two taps on Draw keep the fair, and one on Open the fair replaces it" with test_tabs {
+  set_time_limit(6m)
+  tab = open_paused(:finger, 390, 844)
+  point_sign(tab, "Puppets and Tombola", "Puppets → Tombola")
+  draw = tab.bounding_box("Draw")
+  for _ in 0..2 {
+    Pointer.finger.press_at(tab, draw.x + draw.width / 2.0, draw.y + draw.height / 2.0)
+    wait(500ms)
+  }
+
+  expect tab.address() == "/#7"
+  if tab.is_visible("Cancel") { tab.tap("Cancel") }
+  expect is_due(tab, "3,440") and ribbons_left(tab) == "4 ribbons left"
+
+  for control in ["Draw", "Clear signs", "Open the fair"] { tab.tap(control) }
+  bare = Drawing { signs: helpers.signs_of([]), wind: 15, player: 6, are_rivals_resting: false }
+  expect tab.address() == "/#{bare.link()}"
+  expect tab.texts(css(".place")) == ["joint 1st"] and ribbons_left(tab) == "5 ribbons left"
 }
 
 test "on any screen, the badge covers no name or signpost" with test_tabs {

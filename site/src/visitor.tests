@@ -11,7 +11,39 @@ pub fn open_fair(width: Int = 1100, height: Int = 700, number: Int = 7) -> Brows
 }
 
 pub fn open_address(address: Str, width: Int = 1100, height: Int = 700) -> BrowserTab {
-  tab = open_blank_tab()
+  visit_in(open_blank_tab(), address, width, height)
+}
+
+pub type Pointer = mouse | finger
+
+// Opens fair 7 and pauses it at once. A finger comes with a touch screen, which has larger controls.
+pub fn open_paused(pointer: Pointer, width: Int, height: Int) -> BrowserTab {
+  tab = open_blank_tab(browser: pointer.name)
+  if pointer == :finger { tab.add_touch_screen() }
+  pointer.press(visit_in(tab, "/#7", width, height), "Pause")
+  tab
+}
+
+pub fn Pointer.press(self, tab: BrowserTab, target: Str) {
+  if self == :finger { tab.tap(target) } else { tab.click(target) }
+}
+
+// Presses whatever is at this place in the window. A step scrolls its target into view, so this one's
+// target is the whole page, which must stay where it is.
+pub fn Pointer.press_at(self, tab: BrowserTab, x: F64, y: F64) {
+  page = tab.bounding_box(css("main"))
+  if self == :finger {
+    tab.finger_down(css("main"), x - page.x, y - page.y)
+  } else {
+    tab.point_at(css("main"), x - page.x, y - page.y)
+    tab.pointer_down()
+  }
+
+  expect tab.bounding_box(css("main")) == page
+  if self == :finger { tab.finger_up() } else { tab.pointer_up() }
+}
+
+fn visit_in(tab: BrowserTab, address: Str, width: Int, height: Int) -> BrowserTab {
   tab.add_gpu()
   tab.resize(width, height)
   tab.set_frame_rate(4)
