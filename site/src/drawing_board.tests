@@ -4,7 +4,7 @@ import ./helpers { farm }
 import ./visitor {
   Pointer, brightness, color_on_green, column, draw_farm, farm_as_shown, figures, is_due,
   is_magenta, light_on_cord, look, next_result, open_address, open_fair, open_paused, pause_at,
-  point_sign, ribbons_left, shows_sign, sign_between, signs_shown, standing, touch_green,
+  point_sign, ribbons_left, shows_sign, sign_between, signs_shown, standing, touch_green, windows,
 }
 
 // The clock, the entry, the ribbons and the news.
@@ -328,6 +328,47 @@ test "two taps on Draw keep the fair, and one on Open the fair replaces it" with
   bare = Drawing { signs: helpers.signs_of([]), wind: 15, player: 6, are_rivals_resting: false }
   expect tab.address() == "/#{bare.link()}"
   expect tab.texts(css(".place")) == ["joint 1st"] and ribbons_left(tab) == "5 ribbons left"
+}
+
+test "a second press just inside any edge of Draw keeps the fair" with test_tabs {
+  set_time_limit(6m)
+  (pointer, width, height) = each(
+    (Pointer.finger, 320, 568),
+    (Pointer.finger, 375, 667),
+    (Pointer.finger, 390, 844),
+    (Pointer.finger, 412, 780),
+    (Pointer.mouse, 1280, 800),
+  )
+  tab = open_paused(pointer, width, height)
+  point_sign(tab, "Puppets and Tombola", "Puppets → Tombola")
+  for (across, down) in [(0.5, 0.5), (0.04, 0.5), (0.96, 0.5), (0.5, 0.06), (0.5, 0.94)] {
+    tab.hover("Draw")
+    draw = tab.bounding_box("Draw")
+    (x, y) = (draw.x + draw.width * across, draw.y + draw.height * down)
+    pointer.press_at(tab, x, y)
+    wait(500ms)
+    expect tab.is_visible("Open the fair")
+
+    pointer.press_at(tab, x, y)
+    expect tab.address() == "/#7"
+    if tab.is_visible("Cancel") { pointer.press(tab, "Cancel") }
+    expect is_due(tab, "3,440") and ribbons_left(tab) == "4 ribbons left"
+  }
+}
+
+// The page can scroll up or down between two presses, and does so by itself as the focus moves. So
+// only a gap from side to side keeps the second one off the button.
+test "in any window, Open the fair is well to one side of where Draw was" with test_tabs {
+  set_time_limit(6m)
+  tab = open_paused(each(Pointer.mouse, Pointer.finger), 1100, 700)
+  for (width, height) in windows() {
+    tab.resize(width, height)
+    draw = tab.bounding_box("Draw")
+    tab.click("Draw")
+    open = tab.bounding_box("Open the fair")
+    expect max(open.x - (draw.x + draw.width), draw.x - (open.x + open.width)) > 40.0
+    tab.click("Cancel")
+  }
 }
 
 test "on any screen, the badge covers no name or signpost" with test_tabs {

@@ -1,4 +1,5 @@
 // What the tests of the page share: opening a known fair, and looking at its picture.
+import random
 import test_tabs { BrowserTab, TestColor, becomes_true, css, open_blank_tab, role, wait }
 import ./helpers
 import ./layout { Layout }
@@ -51,6 +52,19 @@ fn visit_in(tab: BrowserTab, address: Str, width: Int, height: Int) -> BrowserTa
   tab.set_gpu_drawing(false)
   wait(250ms)
   tab
+}
+
+// The smallest window, some common screens, and others of any shape, most of them small.
+pub fn windows() -> List<(Int, Int)> {
+  var rng = random.new(1)
+  var sizes: List<(Int, Int)> = [
+    (320, 256), (320, 568), (320, 900), (360, 640), (390, 844), (568, 320), (640, 360), (844, 390),
+    (768, 1024), (1024, 768), (1280, 256), (1280, 800),
+  ]
+
+  for _ in 0..24 { sizes.push((320 + rng.below(440), 256 + rng.below(200))) }
+  for _ in 0..8 { sizes.push((320 + rng.below(1000), 256 + rng.below(800))) }
+  sizes
 }
 
 pub fn look(tab: BrowserTab) {
