@@ -63,8 +63,7 @@ aside {
 }
 aside > * { flex: none; }
 aside p { margin: 0; }
-aside header { display: flow-root; }
-aside header > .row { --gap: 0.4rem; float: inline-end; margin-top: 0.15rem; }
+aside header > .row { --gap: 0.4rem; margin-top: 0.3rem; }
 aside header > p { display: inline; color: #a9b1b8; line-height: 1.4; }
 aside header strong { color: #e9e3d5; }
 h1 { margin: 0 0 0.3rem; font-size: 1.6rem; color: var(--gold); }
@@ -74,6 +73,8 @@ h2 { margin: 0; font-size: 1.2rem; }
 .tools { display: grid; gap: 0.4rem; padding: 0.5rem; border: 1px dashed var(--chalk); border-radius: 0.6rem; background: #a8dcff0f; outline: none; }
 .tools .row { --gap: 0.4rem; }
 .tools button { flex: 1; white-space: nowrap; }
+/* Draw starts its row and "Open the fair" keeps to the far half, so no scroll puts one where the other was. */
+.tools .primary { max-width: 50%; margin-inline-start: auto; }
 
 .yours { display: grid; gap: 0.3rem; padding: 0.6rem 0.8rem; border: 1px solid #fff2; border-radius: 0.6rem; background: #ffffff08; }
 .yours.first { border-color: var(--gold); background: #ffce5c14; }

@@ -330,6 +330,7 @@ test "two taps on Draw keep the fair, and one on Open the fair replaces it" with
   expect tab.texts(css(".place")) == ["joint 1st"] and ribbons_left(tab) == "5 ribbons left"
 }
 
+// For half a second after a press, the page drops one on another control in the same place.
 test "a second press just inside any edge of Draw keeps the fair" with test_tabs {
   set_time_limit(6m)
   (pointer, width, height) = each(
@@ -350,8 +351,10 @@ test "a second press just inside any edge of Draw keeps the fair" with test_tabs
     expect tab.is_visible("Open the fair")
 
     pointer.press_at(tab, x, y)
+    wait(500ms)
     expect tab.address() == "/#7"
     if tab.is_visible("Cancel") { pointer.press(tab, "Cancel") }
+    wait(500ms)
     expect is_due(tab, "3,440") and ribbons_left(tab) == "4 ribbons left"
   }
 }
