@@ -1,29 +1,30 @@
 import test_tabs { BrowserTab, css }
 import ./layout { Layout }
 import ./village { Stall }
-import ./visitor { color_on_green, is_due, is_gold, look, open_paused, point_sign }
+import ./visitor { color_on_green, column, figures, is_due, is_gold, look, open_paused, point_sign }
 
 // These two stand at the village's edges, with only grass beyond them.
 const cider_press: Stall = 6
 const puppets: Stall = 7
 
-// How far the dashed ring is from a stall's tent, on the side that faces out of the village. The
-// angles span one dash and one gap.
-fn dashed_radius(tab: BrowserTab, stall: Stall) -> F64? {
+// Looks on the side of a stall that faces out of the village. The angles span one dash and one gap.
+fn is_dashed_at(tab: BrowserTab, stall: Stall, radius: F64) -> Bool {
   tent = Layout(1.5).place(stall)
   outward = if tent.x < 0 { -1.0 } else { 1.0 }
-  List.filled_by(45, k => 5.0 + F64(k) * 0.2).first_where(radius => {
-    [-0.12, -0.06, 0.0, 0.06].any(angle => {
-      (across, down) = (radius * angle.cos() * outward, radius * angle.sin())
-      color = color_on_green(tab, F64(tent.x) + across, F64(tent.y) + down)
-      is_gold(color) and color.g > 200
-    })
+  [-0.12, -0.06, 0.0, 0.06].any(angle => {
+    (across, down) = (radius * angle.cos() * outward, radius * angle.sin())
+    color = color_on_green(tab, F64(tent.x) + across, F64(tent.y) + down)
+    is_gold(color) and color.g > 200
   })
 }
 
 fn has_dashed_ring(tab: BrowserTab, stall: Stall, tickets: Int) -> Bool {
-  dashed_radius(tab, stall) is some(radius)
-    and (radius - F64(layout.radius_for(tickets))).abs() < 0.3
+  is_dashed_at(tab, stall, F64(layout.radius_for(tickets)))
+}
+
+// This covers rings of up to 35,000 tickets. Every stall has a dashed ring, or else none does.
+fn has_any_dashed_ring(tab: BrowserTab) -> Bool {
+  List.filled_by(36, k => 5.0 + F64(k) / 4.0).any(radius => is_dashed_at(tab, puppets, radius))
 }
 
 const no_sign_row = "[role=menuitemradio]:nth-of-type(3)"
@@ -63,7 +64,57 @@ test "untying is forecast by the sign from before the ribbon, and not at all if 
   tab.click("Untie the ribbon")
   point_sign(tab, "Puppets and Tombola", "Tombola → Puppets")
   tab.click("Signpost between Puppets and Tombola")
-  for row in [css(no_sign_row), "Untie the ribbon"] { tab.hover(row) }
+  tab.hover(css(no_sign_row))
   look(tab)
-  expect dashed_radius(tab, puppets) is none and dashed_radius(tab, cider_press) is none
+  expect has_any_dashed_ring(tab)
+  tab.hover("Untie the ribbon")
+  look(tab)
+  expect not has_any_dashed_ring(tab)
+}
+
+fn ring_of_puppets(tab: BrowserTab) -> Int {
+  figures(tab, 3)[column(tab, 1).find("Puppets") else panic("it isn't in the table")]
+}
+
+// Sets the post between Ices and Puppets by these choices, from how it began, and opens its menu.
+fn open_menu_after(tab: BrowserTab, choices: [Text]) {
+  if tab.is_enabled("Untie all") { tab.click("Untie all") }
+  for choice in choices { point_sign(tab, "Ices and Puppets", choice) }
+  tab.click("Signpost between Ices and Puppets")
+}
+
+// The rows are read from the page, and the right answer is whatever picking one turns out to do.
+// Each row is reached from the one before it, which would show if its rings were left up.
+test "whichever row of a menu the mouse or the keys are on, the dashed rings show what it does"
+    with test_tabs {
+  set_time_limit(12m)
+  choices: List<Text> = each([], ["Ices → Puppets"], ["Puppets → Ices", "No sign"])
+  tab = open_paused(:mouse, 1100, 700)
+  open_menu_after(tab, choices)
+  now = ring_of_puppets(tab)
+  rows = List.filled_by(tab.count(css(".post-menu button")), k => {
+    css(".post-menu button:nth-of-type({k + 1})")
+  })
+
+  for k, row in rows {
+    tab.click(row)
+    outcome = ring_of_puppets(tab)
+    open_menu_after(tab, choices)
+    for is_by_key in [false, true] {
+      tab.hover(rows[(k - 1).floor_mod(rows.size)])
+      if not is_by_key {
+        tab.hover(row)
+      } else {
+        tab.press(if k == 0 { "home" } else { "down" })
+      }
+
+      expect tab.texts(css(".tried")) == tab.texts(row)
+      look(tab)
+      if outcome == now {
+        expect not has_any_dashed_ring(tab)
+      } else {
+        expect has_dashed_ring(tab, puppets, outcome)
+      }
+    }
+  }
 }
