@@ -28,6 +28,8 @@ canvas { position: absolute; inset: 0; width: 100%; height: 100%; touch-action: 
 
 .post-menu { width: max-content; background: #0b1219ee; }
 .post-menu p { margin: 0; padding: 0.3rem 0.6rem; font-size: 0.85em; text-align: end; }
+/* Only the row whose rings are shown is marked, though the mouse may rest on another. */
+@media (forced-colors: none) { .post-menu button { background: none; } }
 .post-menu .tried { background: #ffce5c26; }
 /* The current choice's tick follows its label, so that every figure ends its row. */
 .post-menu [aria-checked=true]::after { margin-inline-start: 0; }

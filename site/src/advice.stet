@@ -1,6 +1,6 @@
 // Where the player's share comes from, and what they stand to gain at each signpost.
 import ./board { Board }
-import ./village { PathId, Stall, Way, path_count }
+import ./village { Amounts, PathId, Stall, Way, path_count }
 
 pub data Choice { id: PathId, way: Way, gain: Int }
 
@@ -11,6 +11,35 @@ pub fn choices_at(board: Board, id: PathId) -> List<Choice> {
     way,
     gain: board.shares_if(id, way)[board.player] - now,
   })
+}
+
+// What a row of a post's menu does.
+pub type Deed = point(Way) | untie
+
+// The rings that a deed would leave, or none if it would alter no sign.
+pub fn preview(board: Board, id: PathId, deed: Deed) -> Amounts? {
+  way = match deed {
+    :point(chosen) => chosen
+    :untie => try board.ribbons.get(id)
+  }
+
+  if way == board.signs[id] { none } else { board.shares_if(id, way) }
+}
+
+// A preview is just what doing the deed brings. One that's refused for want of a ribbon does nothing.
+pub proof fn preview_comes_true(board: Board, id: PathId, deed: Deed) {
+  require board.can_tie(id)
+  spec after = having_done(board, id, deed)
+  claim preview(board, id, deed) == if after.signs == board.signs { none } else { some(after.shares) }
+}
+
+fn having_done(take board: Board, id: PathId, deed: Deed) -> Board {
+  match deed {
+    :point(way) => board.tie(id, way)
+    :untie => board.untie(id)
+  }
+
+  board
 }
 
 // The one change that would help most. It looks no further ahead, so a person can often do better.

@@ -6,7 +6,7 @@ import router
 import shading { Vec2, vec2 }
 import widgets/toasts
 import ./address
-import ./advice
+import ./advice { Deed }
 import ./breeze { Touch }
 import ./copier { Copier }
 import ./fair { steps_per_second }
@@ -49,19 +49,16 @@ pub var counted_heaps = @today.crowd().heaps
 // Counts the times that the tickets have been moved other than by a step.
 var ticket_jumps = 0
 
-// The post whose menu is open, and the way that the player is thinking of pointing it.
+// The post whose menu is open, and what the player is thinking of doing to it.
 pub var open_post: PathId? = none
-pub var tried_way: Way? = none
+pub var tried: Deed? = none
 
 // If a hint opened that menu, this choice takes the focus. Whichever has the focus is tried.
 pub var hinted_way: Way? = none
 
 live preview = shares_if_tried()
 
-fn shares_if_tried() -> Amounts? {
-  (id, way) = (try @open_post, try @tried_way)
-  if way == @board.signs[id] { none } else { @board.shares_if(id, way) }
-}
+fn shares_if_tried() -> Amounts? { advice.preview(@board, try @open_post, try @tried) }
 
 // A browser doesn't load the page again when only what follows the `#` changes. It sends this event
 // even if the link that's typed is the one that was there, when it sends no "hashchange".
@@ -154,11 +151,11 @@ pub fn set_wind(wind: Wind) { @today.set_wind(wind) }
 
 pub fn rest_rivals(should_rest: Bool) { @today.rest_rivals(should_rest) }
 
-pub fn open(id: PathId) { (@open_post, @tried_way, @hinted_way) = (id, none, none) }
+pub fn open(id: PathId) { (@open_post, @tried, @hinted_way) = (id, none, none) }
 
 pub fn close_post() { @open_post = none }
 
-pub fn try_out(way: Way) { @tried_way = way }
+pub fn try_out(deed: Deed) { @tried = deed }
 
 pub fn point(id: PathId, way: Way) { @today.point(id, way) }
 
@@ -170,7 +167,7 @@ pub fn untie_all() {
 
 pub fn give_hint() {
   match advice.hint(@board) {
-    some(choice) => (@open_post, @tried_way, @hinted_way) = (choice.id, choice.way, choice.way)
+    some(choice) => (@open_post, @tried, @hinted_way) = (choice.id, Deed.point(choice.way), choice.way)
     none if @board.wind == 100 => toasts.show("The wind takes every ticket, so no sign matters.")
     none if @is_drawing => toasts.show("No single change would help.")
     none => toasts.show("No single change would help. Try untying a ribbon.")

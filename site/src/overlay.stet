@@ -78,9 +78,7 @@ view PostMenu(id: PathId) {
       }
     </p>
     for choice in @choices key choice.way { <ChoiceItem choice={choice}/> }
-    if game.board.ribbons.has(id) {
-      <menus.MenuItem on.click={game.untie(id)}>"Untie the ribbon"</menus.MenuItem>
-    }
+    if game.board.ribbons.has(id) { <UntieItem id={id}/> }
   </menus.ContextMenu>
 }
 
@@ -89,16 +87,27 @@ view ChoiceItem(choice: Choice) {
 
   <menus.RadioItem
     checked={@is_current}
-    class.tried={game.tried_way == choice.way}
+    class.tried={game.tried == :point(choice.way)}
     autofocus={game.hinted_way == choice.way}
     disabled={not game.board.can_tie(choice.id)}
     on.click={game.point(choice.id, choice.way)}
-    on.focus={game.try_out(choice.way)}
-    on.pointerenter={game.try_out(choice.way)}
+    on.focus={game.try_out(:point(choice.way))}
+    on.pointerenter={game.try_out(:point(choice.way))}
   >
     <span>{words.way(choice.id, choice.way)}</span>
     <b class.success={choice.gain > 0} class.danger={choice.gain < 0}>
       if @is_current { "keep" } else { {words.signed(choice.gain)} }
     </b>
   </menus.RadioItem>
+}
+
+view UntieItem(id: PathId) {
+  <menus.MenuItem
+    class.tried={game.tried == :untie}
+    on.click={game.untie(id)}
+    on.focus={game.try_out(:untie)}
+    on.pointerenter={game.try_out(:untie)}
+  >
+    "Untie the ribbon"
+  </menus.MenuItem>
 }
