@@ -1,7 +1,7 @@
 // The page in windows of every size and shape.
 import test_tabs { BrowserTab, css, role }
 import ./stalls
-import ./visitor { Pointer, open_paused }
+import ./visitor { Pointer, open_paused, ribbons_left }
 import ./words
 import ./village
 
@@ -27,4 +27,21 @@ test "on a small phone held sideways, each post opens its menu and each name cho
   (width, height) = each((667, 331), (640, 304), (568, 320))
   tab = open_paused(:finger, width, height)
   press_every_post_and_name(tab, :finger)
+}
+
+test "in a small window, every post and name can be pressed, and so can the panel's controls"
+    with test_tabs {
+  set_time_limit(6m)
+  pointer = each(Pointer.mouse, Pointer.finger)
+  (width, height) = each((412, 380), (360, 340), (320, 256))
+  tab = open_paused(pointer, width, height)
+  expect tab.bounding_box(css(".green")).width > 300.0
+  press_every_post_and_name(tab, pointer)
+
+  pointer.press(tab, "Hint")
+  pointer.press(tab, css(".tried"))
+  expect ribbons_left(tab) == "4 ribbons left"
+  for control in ["Wind", "Hurry", "Pause"] { pointer.press(tab, control) }
+  expect tab.value("Wind") != "15" and tab.texts(css(".controls [aria-pressed=true]")) == ["Pause"]
+  expect not tab.overflows_horizontally(css("html, aside"))
 }
