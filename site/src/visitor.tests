@@ -1,6 +1,6 @@
 // What the tests of the page share: opening a known fair, and looking at its picture.
 import random
-import test_tabs { BrowserTab, TestColor, becomes_true, css, open_blank_tab, role, wait }
+import test_tabs { BoundingBox, BrowserTab, TestColor, becomes_true, css, open_blank_tab, role, wait }
 import ./helpers
 import ./layout { Layout }
 import ./village { Stall }
@@ -73,10 +73,15 @@ pub fn look(tab: BrowserTab) {
   tab.set_gpu_drawing(false)
 }
 
-// The pixel for a place on the green, which is 146 by 118 and is fitted to the canvas.
+// The green is 146 by 118, and is fitted to the canvas.
+pub fn pixels_per_unit(canvas: BoundingBox) -> F64 {
+  min(max(canvas.width, canvas.height) / 146.0, min(canvas.width, canvas.height) / 118.0)
+}
+
+// The pixel for a place on the green.
 fn pixel_for(tab: BrowserTab, x: F64, y: F64) -> (F64, F64) {
   box = tab.bounding_box(css("canvas"))
-  scale = min(max(box.width, box.height) / 146.0, min(box.width, box.height) / 118.0)
+  scale = pixels_per_unit(box)
   (box.width / 2.0 + x * scale, box.height / 2.0 + y * scale)
 }
 
