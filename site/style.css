@@ -118,14 +118,22 @@ aside .about p { margin: 0.7rem 0 0; color: #e9e3d5; }
   .news { flex-basis: 3.5rem; }
 }
 
-@media (max-aspect-ratio: 1) {
+/* The panel goes below in an upright window, and wherever it would leave too little green beside it.
+   That has to be 280 pixels wide, or 350 if the window is too short for the village to be turned. */
+@media (max-aspect-ratio: 1), (width < calc(22.5rem + 280px)), (width < calc(22.5rem + 350px)) and (height < 350px) {
   main { position: static; display: block; }
-  .green { height: min(72svh, 130vw); }
+  .green { height: min(72svh, 130vw); min-height: 310px; }
   canvas { touch-action: pan-y; }
   aside { border: 0; }
+}
+
+/* A narrow green is kept tall, since the village is larger there when it's turned. */
+@media (width < 400px) {
+  .green { min-height: 400px; }
 }
 
 /* On the narrowest phones, the table needs the panel's margins to fit 100,000 and a heading's arrow. */
 @media (max-width: 359px) {
   .ledger { margin-inline: -0.8rem; }
+  .ledger .data-table { margin-inline: 0; padding-inline: 0; }
 }
