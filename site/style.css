@@ -10,7 +10,9 @@ main { position: fixed; inset: 0; display: grid; grid-template: minmax(0, 1fr) /
 .green { position: relative; overflow: hidden; container-type: size; user-select: none; }
 canvas { position: absolute; inset: 0; width: 100%; height: 100%; touch-action: none; }
 .no-gpu { position: absolute; inset: 0; display: grid; place-items: center; }
-.pinned { position: absolute; translate: -50% -50%; display: flex; white-space: nowrap; pointer-events: none; }
+/* A pin has no size, and centers what it holds. A transform would keep all of that in one layer. */
+.pinned { position: absolute; width: 0; height: 0; display: flex; justify-content: center; align-items: center; white-space: nowrap; pointer-events: none; }
+.pinned > * { flex: none; }
 .pinned button { pointer-events: auto; min-height: 0; min-width: 0; height: auto; box-shadow: none; cursor: pointer; }
 
 .stall-name {
@@ -24,6 +26,9 @@ canvas { position: absolute; inset: 0; width: 100%; height: 100%; touch-action: 
 .stall-name[aria-pressed=true] { color: #2a1a00; background: var(--gold); box-shadow: 0 0 1em #ffce5c99; }
 
 .pinned .post { width: max(34px, 6.6cqmin); aspect-ratio: 1; padding: 0; border: 2px solid transparent; border-radius: 50%; background: none; }
+/* A post's middle lies over even a long name's end. It would sink if the button shrank when pressed. */
+.post::after { content: ""; position: absolute; inset: -6px; z-index: 2; border-radius: 50%; }
+.pinned .post:active { scale: none; }
 .pinned .post:hover, .pinned .post[aria-expanded=true] { border-color: var(--gold); background: #ffce5c22; }
 
 .post-menu { width: max-content; background: #0b1219ee; }
