@@ -1,5 +1,7 @@
 import test_tabs { BrowserTab, css, role, wait }
-import ./visitor { column, figures, hover_on_green, open_fair, press_on_green, touch_green }
+import ./visitor {
+  column, figures, hover_on_green, open_fair, open_paused, press_on_green, touch_green,
+}
 
 test "the ledger ranks the stalls by their rings, and both of its columns add up" with test_tabs {
   set_time_limit(6m)
@@ -226,6 +228,17 @@ test "on a phone, the explanation opens at its beginning" with test_tabs {
   tab = open_fair(width: 360, height: 640)
   tab.click("How it works")
   expect tab.bounding_box(css(".about h2")).y > tab.bounding_box(role(:dialog)).y
+}
+
+test "on a touch screen, the longest names and a heap of 100,000 are whole" with test_tabs {
+  set_time_limit(6m)
+  (width, height) = each((320, 568), (390, 844), (1024, 768))
+  tab = open_paused(:finger, width, height)
+  for control in ["Draw", "Tip all here"] { tab.tap(control) }
+  expect tab.texts(css(".ledger tr:has(.mine) td:nth-child(2)")) == ["100,000"]
+  for text in ["100,000", "Toffee Apples", "Hook-a-Duck", "Coconut Shy"] {
+    expect not tab.overflows_horizontally(css(".ledger td", text: text))
+  }
 }
 
 // A heading is widest when the table is sorted by it. A tall window has larger type.
