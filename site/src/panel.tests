@@ -1,6 +1,7 @@
 import test_tabs { BrowserTab, css, role, wait }
 import ./visitor {
-  column, figures, hover_on_green, open_fair, open_paused, press_on_green, touch_green,
+  Pointer, column, figures, hover_on_green, open_fair, open_paused, press_on_green, touch_green,
+  windows,
 }
 
 test "the ledger ranks the stalls by their rings, and both of its columns add up" with test_tabs {
@@ -241,17 +242,18 @@ test "on a touch screen, the longest names and a heap of 100,000 are whole" with
   }
 }
 
-// A heading is widest when the table is sorted by it. A tall window has larger type.
-test "at 320 pixels across, the table's figures and headings are whole" with test_tabs {
-  set_time_limit(6m)
-  tab = open_fair()
-  for control in ["Pause", "Draw", "Tip all here"] { tab.click(control) }
-  expect column(tab, 2).has("100,000")
-  for (width, height) in [(320, 568), (320, 900), (360, 640), (1100, 900)] {
+// A heading is widest when the table is sorted by it. A tall window has larger type, and so does a
+// touch screen.
+test "in any window, by mouse or by touch, all that's in the table is whole" with test_tabs {
+  set_time_limit(12m)
+  tab = open_paused(each(Pointer.mouse, Pointer.finger), 1100, 700)
+  for control in ["Draw", "Tip all here"] { tab.click(control) }
+  for (width, height) in windows() + [(1100, 900)] {
     tab.resize(width, height)
     for heading in ["Stall", "Heap", "Ring", "Wins"] {
       tab.click(heading)
-      expect not tab.overflows_horizontally(css(".ledger *:not(.sr-only), html"))
+      expect column(tab, 2).size == 12 and column(tab, 2).has("100,000")
+      expect not tab.overflows_horizontally(css(".ledger *:not(.sr-only), aside, html"))
     }
   }
 }
