@@ -94,8 +94,9 @@ h2 { margin: 0; font-size: 1.2rem; }
 .ribbons .used { color: #fff3; }
 
 .ledger * { --row-background: transparent; }
-.ledger table { width: 100%; min-width: 0; font-variant-numeric: tabular-nums; }
-.ledger :is(td, th) { height: auto; padding: 0.14rem 6px; white-space: nowrap; border-color: #ffffff0d; }
+/* Each column is as wide as what it holds, at least. A touch screen's larger type wouldn't fit in the panel. */
+.ledger table { table-layout: auto; width: 100%; min-width: 0; font-size: min(1em, 14px); font-variant-numeric: tabular-nums; }
+.ledger :is(td, th) { max-width: none; height: auto; padding: 0.14rem 6px; white-space: nowrap; border-color: #ffffff0d; }
 .ledger tr:has(.mine) td { color: var(--gold); background: #ffce5c14; }
 .totals, .out-of-place { padding-inline: 6px; font-size: 0.85em; text-align: end; }
 .totals { padding-top: 0.3rem; }
