@@ -38,9 +38,15 @@ test "in a small window, every post and name can be pressed, and so can the pane
   expect tab.bounding_box(css(".green")).width > 300.0
   press_every_post_and_name(tab, pointer)
 
-  pointer.press(tab, "Hint")
-  pointer.press(tab, css(".tried"))
+  for control in ["Play as Cider Press", "Hint", css(".tried")] { pointer.press(tab, control) }
   expect ribbons_left(tab) == "4 ribbons left"
+
+  // This menu's four rows may have to be scrolled.
+  for control in ["Signpost between Puppets and Tombola", "Untie the ribbon"] {
+    pointer.press(tab, control)
+  }
+
+  expect ribbons_left(tab) == "5 ribbons left"
   for control in ["Wind", "Hurry", "Pause"] { pointer.press(tab, control) }
   expect tab.value("Wind") != "15" and tab.texts(css(".controls [aria-pressed=true]")) == ["Pause"]
   expect not tab.overflows_horizontally(css("html, aside"))
