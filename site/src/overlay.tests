@@ -118,3 +118,35 @@ test "whichever row of a menu the mouse or the keys are on, the dashed rings sho
     }
   }
 }
+
+test "a menu that opens under a resting mouse shows the row that the keys are on" with test_tabs {
+  set_time_limit(6m)
+  tab = open_paused(:mouse, 1100, 700)
+  tab.click("Hint")
+  tab.hover(css(no_sign_row))
+  tab.press("escape")
+  tab.press_in("Hint", "enter")
+  look(tab)
+  expect tab.is_focused(css(".tried")) and tab.texts(css(".tried span")) == ["Puppets → Tombola"]
+  expect has_dashed_ring(tab, puppets, 11_909)
+}
+
+test "a finger that's held on a row marks it, and so does a mouse on a refused one"
+    with test_tabs {
+  set_time_limit(6m)
+  tab = open_paused(:mouse, 1100, 700)
+  for id in 0..5 {
+    tab.click(words.post(id))
+    tab.click(css(no_sign_row))
+  }
+
+  tab.click(words.post(4))
+  tab.finger_down("Untie the ribbon", 20.0, 10.0)
+  expect tab.texts(css(".tried")) == ["Untie the ribbon"]
+  tab.cancel_touch()
+  tab.press("escape")
+
+  tab.click(words.post(5))
+  tab.hover(css(no_sign_row))
+  expect tab.is_disabled(css(no_sign_row)) and tab.texts(css(".tried span")) == ["No sign"]
+}
