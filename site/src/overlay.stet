@@ -82,6 +82,7 @@ view PostMenu(id: PathId) {
   </menus.ContextMenu>
 }
 
+// A pointer tries a row only by moving or pressing, since a menu can open under one that's at rest.
 view ChoiceItem(choice: Choice) {
   live is_current = game.board.signs[choice.id] == choice.way
 
@@ -92,7 +93,8 @@ view ChoiceItem(choice: Choice) {
     disabled={not game.board.can_tie(choice.id)}
     on.click={game.point(choice.id, choice.way)}
     on.focus={game.try_out(:point(choice.way))}
-    on.pointerenter={game.try_out(:point(choice.way))}
+    on.pointermove={game.try_out(:point(choice.way))}
+    on.pointerdown={game.try_out(:point(choice.way))}
   >
     <span>{words.way(choice.id, choice.way)}</span>
     <b class.success={choice.gain > 0} class.danger={choice.gain < 0}>
@@ -106,7 +108,8 @@ view UntieItem(id: PathId) {
     class.tried={game.tried == :untie}
     on.click={game.untie(id)}
     on.focus={game.try_out(:untie)}
-    on.pointerenter={game.try_out(:untie)}
+    on.pointermove={game.try_out(:untie)}
+    on.pointerdown={game.try_out(:untie)}
   >
     "Untie the ribbon"
   </menus.MenuItem>

@@ -131,8 +131,7 @@ test "a menu that opens under a resting mouse shows the row that the keys are on
   expect has_dashed_ring(tab, puppets, 11_909)
 }
 
-test "a finger that's held on a row marks it, and so does a mouse on a refused one"
-    with test_tabs {
+test "a finger that's held on a row marks it, and so does a mouse on a refused one" with test_tabs {
   set_time_limit(6m)
   tab = open_paused(:mouse, 1100, 700)
   for id in 0..5 {
