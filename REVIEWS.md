@@ -1,5 +1,8 @@
 # Reviews
 
+Each review describes the commit that it names. README.md's limits give the bugs that remain, and the
+owner's answers to the questions.
+
 ## 2027-01-09, at fa2f4e0
 
 ### What was tried
