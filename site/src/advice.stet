@@ -26,11 +26,14 @@ pub fn preview(board: Board, id: PathId, deed: Deed) -> Amounts? {
   if way == board.signs[id] { none } else { board.shares_if(id, way) }
 }
 
-// A preview is just what doing the deed brings. One that's refused for want of a ribbon does nothing.
+// A preview is just what doing the deed brings. One that's refused for want of a ribbon does
+// nothing.
 pub proof fn preview_comes_true(board: Board, id: PathId, deed: Deed) {
   require board.can_tie(id)
+
   spec after = having_done(board, id, deed)
-  claim preview(board, id, deed) == if after.signs == board.signs { none } else { some(after.shares) }
+  claim preview(board, id, deed)
+    == if after.signs == board.signs { none } else { some(after.shares) }
 }
 
 fn having_done(take board: Board, id: PathId, deed: Deed) -> Board {

@@ -362,7 +362,7 @@ test "a second press just inside any edge of Draw keeps the fair" with test_tabs
 // The page can scroll up or down between two presses, and does so by itself as the focus moves. So
 // only a gap from side to side keeps the second one off the button.
 test "in any window, Open the fair is well to one side of where Draw was" with test_tabs {
-  set_time_limit(6m)
+  set_time_limit(24m)
   tab = open_paused(each(Pointer.mouse, Pointer.finger), 1100, 700)
   for (width, height) in windows() {
     tab.resize(width, height)

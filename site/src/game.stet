@@ -167,7 +167,8 @@ pub fn untie_all() {
 
 pub fn give_hint() {
   match advice.hint(@board) {
-    some(choice) => (@open_post, @tried, @hinted_way) = (choice.id, Deed.point(choice.way), choice.way)
+    some(choice) =>
+      (@open_post, @tried, @hinted_way) = (choice.id, Deed.point(choice.way), choice.way)
     none if @board.wind == 100 => toasts.show("The wind takes every ticket, so no sign matters.")
     none if @is_drawing => toasts.show("No single change would help.")
     none => toasts.show("No single change would help. Try untying a ribbon.")

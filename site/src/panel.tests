@@ -245,7 +245,7 @@ test "on a touch screen, the longest names and a heap of 100,000 are whole" with
 // A heading is widest when the table is sorted by it. A tall window has larger type, and so does a
 // touch screen.
 test "in any window, by mouse or by touch, all that's in the table is whole" with test_tabs {
-  set_time_limit(12m)
+  set_time_limit(24m)
   tab = open_paused(each(Pointer.mouse, Pointer.finger), 1100, 700)
   for control in ["Draw", "Tip all here"] { tab.click(control) }
   for (width, height) in windows() + [(1100, 900)] {

@@ -1,6 +1,8 @@
 // What the tests of the page share: opening a known fair, and looking at its picture.
 import random
-import test_tabs { BoundingBox, BrowserTab, TestColor, becomes_true, css, open_blank_tab, role, wait }
+import test_tabs {
+  BoundingBox, BrowserTab, TestColor, becomes_true, css, open_blank_tab, role, wait,
+}
 import ./helpers
 import ./layout { Layout }
 import ./village { Stall }
@@ -17,7 +19,8 @@ pub fn open_address(address: Str, width: Int = 1100, height: Int = 700) -> Brows
 
 pub type Pointer = mouse | finger
 
-// Opens fair 7 and pauses it at once. A finger comes with a touch screen, which has larger controls.
+// Opens fair 7 and pauses it at once. A finger comes with a touch screen, which has larger
+// controls.
 pub fn open_paused(pointer: Pointer, width: Int, height: Int) -> BrowserTab {
   tab = open_blank_tab(browser: pointer.name)
   if pointer == :finger { tab.add_touch_screen() }
@@ -29,8 +32,8 @@ pub fn Pointer.press(self, tab: BrowserTab, target: Str) {
   if self == :finger { tab.tap(target) } else { tab.click(target) }
 }
 
-// Presses whatever is at this place in the window. A step scrolls its target into view, so this one's
-// target is the whole page, which must stay where it is.
+// Presses whatever is at this place in the window. A step scrolls its target into view, so this
+// one's target is the whole page, which must stay where it is.
 pub fn Pointer.press_at(self, tab: BrowserTab, x: F64, y: F64) {
   page = tab.bounding_box(css("main"))
   if self == :finger {

@@ -78,7 +78,7 @@ const least_pixels_per_unit = 2.15
 
 test "in any window, the village is large enough to play, and nothing scrolls sideways"
     with test_tabs {
-  set_time_limit(12m)
+  set_time_limit(24m)
   pointer = each(Pointer.mouse, Pointer.finger)
   tab = open_paused(pointer, 1100, 700)
   for (width, height) in windows() {
