@@ -2,11 +2,14 @@ import test_tabs { BrowserTab, css, open_blank_tab, wait }
 import ./advice { Choice }
 import ./layout { Layout }
 import ./stalls
-import ./village { Stall, Way }
-import ./visitor {
+import ./testing/controls { point_sign, press_on_green }
+import ./testing/opening { open_fair }
+import ./testing/pixels {
   brightness, color_by_post, color_on_green, is_blue, is_gold, is_magenta, is_red, is_white, look,
-  open_fair, point_sign, press_on_green, shows_sign, sign_between,
+  shows_sign,
 }
+import ./testing/readings { sign_between }
+import ./village { Stall, Way }
 import ./words
 
 test "each stall has a heap of its own color" with test_tabs {

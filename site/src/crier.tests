@@ -1,5 +1,7 @@
 import test_tabs { BrowserTab, css, role, wait }
-import ./visitor { brightness, color_on_green, is_gold, look, next_result, open_fair, pause_at }
+import ./testing/controls { next_result, pause_at }
+import ./testing/opening { open_fair }
+import ./testing/pixels { brightness, color_on_green, is_gold, look }
 
 test "the crier reports each move and circle, latest first" with test_tabs {
   set_time_limit(6m)

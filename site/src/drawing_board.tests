@@ -1,10 +1,11 @@
 import test_tabs { BrowserTab, TestColor, css, open_tab, role, wait }
 import ./drawing { Drawing }
 import ./helpers { farm }
-import ./visitor {
-  Pointer, brightness, color_on_green, column, draw_farm, farm_as_shown, figures, is_due,
-  is_magenta, light_on_cord, look, next_result, open_address, open_fair, open_paused, pause_at,
-  point_sign, ribbons_left, shows_sign, sign_between, signs_shown, standing, touch_green, windows,
+import ./testing/controls { Pointer, draw_farm, next_result, pause_at, point_sign, touch_green }
+import ./testing/opening { open_address, open_fair, open_paused, windows }
+import ./testing/pixels { brightness, color_on_green, is_magenta, light_on_cord, look, shows_sign }
+import ./testing/readings {
+  column, farm_as_shown, figures, is_due, ribbons_left, sign_between, signs_shown, standing,
 }
 
 // The clock, the entry, the ribbons and the news.

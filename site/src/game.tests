@@ -1,6 +1,8 @@
 import test_tabs { BrowserTab, css, open_tab, role, wait }
 import ./helpers { farm }
-import ./visitor { open_address, open_fair, point_sign, ribbons_left, signs_shown, standing }
+import ./testing/controls { point_sign }
+import ./testing/opening { open_address, open_fair }
+import ./testing/readings { ribbons_left, signs_shown, standing }
 
 const refusal = "That link doesn't open a fair."
 

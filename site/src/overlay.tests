@@ -1,7 +1,9 @@
 import test_tabs { BrowserTab, css }
 import ./layout { Layout }
-import ./village { Stall }
-import ./visitor { color_on_green, column, figures, is_due, is_gold, look, open_paused, point_sign }
+import ./testing/controls { point_sign }
+import ./testing/opening { open_paused }
+import ./testing/pixels { color_on_green, is_gold, look }
+import ./testing/readings { column, figures, is_due }
 
 // These two stand at the village's edges, with only grass beyond them.
 const cider_press: Stall = 6

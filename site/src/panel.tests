@@ -1,8 +1,7 @@
 import test_tabs { BrowserTab, css, role, wait }
-import ./visitor {
-  Pointer, column, figures, hover_on_green, open_fair, open_paused, press_on_green, touch_green,
-  windows,
-}
+import ./testing/controls { Pointer, hover_on_green, press_on_green, touch_green }
+import ./testing/opening { open_fair, open_paused, windows }
+import ./testing/readings { column, figures }
 
 test "the ledger ranks the stalls by their rings, and both of its columns add up" with test_tabs {
   set_time_limit(6m)

@@ -2,11 +2,13 @@
 import test_tabs { BrowserTab, css, role, wait }
 import ./fair { Fair }
 import ./stalls
-import ./village { Sign }
-import ./visitor {
-  color_by_post, column, draw_farm, next_result, figures, is_due, light_on_cord, look, open_address,
-  open_fair, pause_at, point_sign, ribbons_left, sign_between, signs_shown, standing,
+import ./testing/controls { draw_farm, next_result, pause_at, point_sign }
+import ./testing/opening { open_address, open_fair }
+import ./testing/pixels { color_by_post, light_on_cord, look }
+import ./testing/readings {
+  column, figures, is_due, ribbons_left, sign_between, signs_shown, standing,
 }
+import ./village { Sign }
 
 fn wind_is(tab: BrowserTab, percent: Int) -> Bool {
   tab.texts(css(".wind span")) == ["The wind takes {percent}%"]

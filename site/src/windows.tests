@@ -1,7 +1,10 @@
 // The page in windows of every size and shape.
 import test_tabs { BoundingBox, BrowserTab, css, role, wait }
 import ./stalls
-import ./visitor { Pointer, open_paused, pixels_per_unit, ribbons_left, windows }
+import ./testing/controls { Pointer }
+import ./testing/opening { open_paused, windows }
+import ./testing/pixels { pixels_per_unit }
+import ./testing/readings { ribbons_left }
 import ./words
 import ./village
 
