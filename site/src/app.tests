@@ -2,8 +2,8 @@ import test_tabs { BrowserTab, css, open_blank_tab, wait }
 import ./advice { Choice }
 import ./layout { Layout }
 import ./stalls
-import ./testing/controls { point_sign, press_on_green }
-import ./testing/opening { open_fair }
+import ./testing/controls { Device, point_sign, press_on_green }
+import ./testing/opening { open_fair, open_paused }
 import ./testing/pixels {
   brightness, color_by_post, color_on_green, is_blue, is_gold, is_magenta, is_red, is_white, look,
   shows_sign,
@@ -104,8 +104,7 @@ test "in a signpost's menu, keep lines up with the figures" with test_tabs {
 test "the figures line up in every post's menu, with a ribbon or without, on a phone too"
     with test_tabs {
   set_time_limit(6m)
-  tab = open_fair()
-  tab.click("Pause")
+  tab = open_paused()
   point_sign(tab, "Puppets and Tombola", "No sign")
   for (width, height) in [(1100, 700), (360, 640)] {
     tab.resize(width, height)
@@ -193,8 +192,6 @@ test "a hint can be asked for and taken with the Enter key" with test_tabs {
   expect tab.is_visible("Due 18,188 tickets in the long run")
 }
 
-type Device = mouse | finger | keyboard
-
 // In this fair, each of a menu's three choices is the hint for some stall.
 test "whichever choice is best, and however it's asked for, that's the one that a hint marks"
     with test_tabs {
@@ -206,12 +203,7 @@ test "whichever choice is best, and however it's asked for, that's the one that 
     (stall, choice) = stall_whose_hint_is(way, opening)
     tab.click("Play as {stalls.name(stall)}")
     for device in Device.all {
-      match device {
-        :mouse => tab.click("Hint")
-        :finger => tab.tap("Hint")
-        :keyboard => tab.press_in("Hint", "enter")
-      }
-
+      device.press(tab, "Hint")
       expect tab.texts(css(".tried span")) == [words.way(choice.id, way)]
       expect tab.texts(css(".tried b")) == [words.signed(choice.gain)]
       if device == :keyboard { expect tab.is_focused(css(".tried")) }
@@ -289,7 +281,7 @@ test "a strong wind fills the air with tickets" with test_tabs {
 
 test "on a phone the village is turned on its side, with its buttons still over it" with test_tabs {
   set_time_limit(6m)
-  tab = open_fair(width: 420, height: 800)
+  tab = open_fair(size: (420, 800))
   look(tab)
   expect is_blue(color_on_green(tab, 20.5, 0.0))
   expect not tab.overflows_horizontally(css("main"))
@@ -303,7 +295,7 @@ test "on a phone the village is turned on its side, with its buttons still over 
 test "on a phone that's held sideways, a press on the end of a name chooses that stall"
     with test_tabs {
   set_time_limit(6m)
-  tab = open_fair(width: 740, height: 340)
+  tab = open_fair(size: (740, 340))
   (green, name) = (tab.bounding_box(css(".green")), tab.bounding_box("Play as Coconut Shy"))
   tab.point_at(css(".green"), name.x - green.x + 6.0, name.y - green.y + name.height / 2.0)
   tab.pointer_down()
@@ -315,8 +307,7 @@ test "on a phone that's held sideways, a press on the end of a name chooses that
 test "on any screen, both ends of each name and the middle of each post can be pressed"
     with test_tabs {
   set_time_limit(6m)
-  tab = open_fair()
-  tab.click("Pause")
+  tab = open_paused()
   for (width, height) in [(360, 640), (740, 340), (1100, 700)] {
     tab.resize(width, height)
     wait(250ms)

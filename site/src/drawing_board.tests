@@ -1,7 +1,9 @@
 import test_tabs { BrowserTab, TestColor, css, open_tab, role, wait }
 import ./drawing { Drawing }
 import ./helpers { farm }
-import ./testing/controls { Pointer, draw_farm, next_result, pause_at, point_sign, touch_green }
+import ./testing/controls {
+  Device, draw_farm, next_result, pause_at, point_sign, pointers, touch_green,
+}
 import ./testing/opening { open_address, open_fair, open_paused, windows }
 import ./testing/pixels { brightness, color_on_green, is_magenta, light_on_cord, look, shows_sign }
 import ./testing/readings {
@@ -14,8 +16,7 @@ const raffle_parts = ".bell, .entry, .ribbons, .news"
 test "a drawing starts from the fair as it stands, and Undo and Cancel go back to that"
     with test_tabs {
   set_time_limit(6m)
-  tab = open_fair()
-  tab.click("Pause")
+  tab = open_paused()
   point_sign(tab, "Puppets and Tombola", "Puppets → Tombola")
   expect is_due(tab, "3,440") and tab.count(css(raffle_parts)) == 4
 
@@ -130,8 +131,7 @@ fn out_of_place(tab: BrowserTab) -> Int? {
 test "tipping puts every ticket at the player's stall, even while paused, and then they settle"
     with test_tabs {
   set_time_limit(6m)
-  tab = open_fair()
-  tab.click("Pause")
+  tab = open_paused()
   expect not tab.is_visible("Tip all here")
   draw_farm(tab)
   tab.click("Play as Ices")
@@ -295,7 +295,7 @@ test "a fair can be drawn, canceled and opened with the keys alone" with test_ta
 
 test "on a phone, a fair can be drawn by touch, and the badge stays in view" with test_tabs {
   set_time_limit(6m)
-  tab = open_fair(width: 320, height: 568)
+  tab = open_fair(size: (320, 568))
   for control in ["Draw", "Clear signs", "Signpost between Fortunes and Cider Press"] {
     tab.tap(control)
   }
@@ -313,11 +313,11 @@ test "on a phone, a fair can be drawn by touch, and the badge stays in view" wit
 
 test "two taps on Draw keep the fair, and one on Open the fair replaces it" with test_tabs {
   set_time_limit(6m)
-  tab = open_paused(:finger, 390, 844)
+  tab = open_paused(device: :finger, size: (390, 844))
   point_sign(tab, "Puppets and Tombola", "Puppets → Tombola")
   draw = tab.bounding_box("Draw")
   for _ in 0..2 {
-    Pointer.finger.press_at(tab, draw.x + draw.width / 2.0, draw.y + draw.height / 2.0)
+    Device.finger.press_at(tab, draw.x + draw.width / 2.0, draw.y + draw.height / 2.0)
     wait(500ms)
   }
 
@@ -335,13 +335,13 @@ test "two taps on Draw keep the fair, and one on Open the fair replaces it" with
 test "a second press just inside any edge of Draw keeps the fair" with test_tabs {
   set_time_limit(6m)
   (pointer, width, height) = each(
-    (Pointer.finger, 320, 568),
-    (Pointer.finger, 375, 667),
-    (Pointer.finger, 390, 844),
-    (Pointer.finger, 412, 780),
-    (Pointer.mouse, 1280, 800),
+    (Device.finger, 320, 568),
+    (Device.finger, 375, 667),
+    (Device.finger, 390, 844),
+    (Device.finger, 412, 780),
+    (Device.mouse, 1280, 800),
   )
-  tab = open_paused(pointer, width, height)
+  tab = open_paused(device: pointer, size: (width, height))
   point_sign(tab, "Puppets and Tombola", "Puppets → Tombola")
   for (across, down) in [(0.5, 0.5), (0.04, 0.5), (0.96, 0.5), (0.5, 0.06), (0.5, 0.94)] {
     tab.hover("Draw")
@@ -364,7 +364,7 @@ test "a second press just inside any edge of Draw keeps the fair" with test_tabs
 // only a gap from side to side keeps the second one off the button.
 test "in any window, Open the fair is well to one side of where Draw was" with test_tabs {
   set_time_limit(24m)
-  tab = open_paused(each(Pointer.mouse, Pointer.finger), 1100, 700)
+  tab = open_paused(device: each(pointers))
   for (width, height) in windows() {
     tab.resize(width, height)
     draw = tab.bounding_box("Draw")

@@ -34,7 +34,7 @@ const no_sign_row = "[role=menuitemradio]:nth-of-type(3)"
 test "on Untie the ribbon, the dashed rings show what untying would do" with test_tabs {
   set_time_limit(6m)
   is_by_key = each(false, true)
-  tab = open_paused(:mouse, 1100, 700)
+  tab = open_paused()
   point_sign(tab, "Puppets and Tombola", "Puppets → Tombola")
   tab.click("Signpost between Puppets and Tombola")
   tab.hover(css(no_sign_row))
@@ -55,7 +55,7 @@ test "on Untie the ribbon, the dashed rings show what untying would do" with tes
 test "untying is forecast by the sign from before the ribbon, and not at all if that still stands"
     with test_tabs {
   set_time_limit(6m)
-  tab = open_paused(:mouse, 1100, 700)
+  tab = open_paused()
   for choice in ["Puppets → Tombola", "No sign"] { point_sign(tab, "Puppets and Tombola", choice) }
   expect is_due(tab, "3,285")
   tab.click("Signpost between Puppets and Tombola")
@@ -91,7 +91,7 @@ test "whichever row of a menu the mouse or the keys are on, the dashed rings sho
     with test_tabs {
   set_time_limit(12m)
   choices: List<Text> = each([], ["Ices → Puppets"], ["Puppets → Ices", "No sign"])
-  tab = open_paused(:mouse, 1100, 700)
+  tab = open_paused()
   open_menu_after(tab, choices)
   now = ring_of_puppets(tab)
   rows = List.filled_by(tab.count(css(".post-menu button")), k => {
@@ -123,7 +123,7 @@ test "whichever row of a menu the mouse or the keys are on, the dashed rings sho
 
 test "a menu that opens under a resting mouse shows the row that the keys are on" with test_tabs {
   set_time_limit(6m)
-  tab = open_paused(:mouse, 1100, 700)
+  tab = open_paused()
   tab.click("Hint")
   tab.hover(css(no_sign_row))
   tab.press("escape")
@@ -135,7 +135,7 @@ test "a menu that opens under a resting mouse shows the row that the keys are on
 
 test "a finger that's held on a row marks it, and so does a mouse on a refused one" with test_tabs {
   set_time_limit(6m)
-  tab = open_paused(:mouse, 1100, 700)
+  tab = open_paused()
   for id in 0..5 {
     tab.click(words.post(id))
     tab.click(css(no_sign_row))

@@ -1,5 +1,5 @@
 import test_tabs { BrowserTab, css, role, wait }
-import ./testing/controls { Pointer, hover_on_green, press_on_green, touch_green }
+import ./testing/controls { hover_on_green, pointers, press_on_green, touch_green }
 import ./testing/opening { open_fair, open_paused, windows }
 import ./testing/readings { column, figures }
 
@@ -15,8 +15,7 @@ test "the ledger ranks the stalls by their rings, and both of its columns add up
 
 test "the line under the table counts the tickets that are over their rings" with test_tabs {
   set_time_limit(6m)
-  tab = open_fair()
-  tab.click("Pause")
+  tab = open_paused()
   wait(250ms)
   for wind in ["15", "60"] {
     tab.type("Wind", wind)
@@ -71,8 +70,7 @@ test "while the rivals rest, the heaps catch up with their rings" with test_tabs
 
 test "a pause stops the tickets, and a stronger wind evens out the rings" with test_tabs {
   set_time_limit(6m)
-  tab = open_fair()
-  tab.click("Pause")
+  tab = open_paused()
   wait(500ms)
   heaps = figures(tab, 2)
   wait(2s)
@@ -225,7 +223,7 @@ test "the panel says where the player's share comes from, and how the fair works
 
 test "on a phone, the explanation opens at its beginning" with test_tabs {
   set_time_limit(6m)
-  tab = open_fair(width: 360, height: 640)
+  tab = open_fair(size: (360, 640))
   tab.click("How it works")
   expect tab.bounding_box(css(".about h2")).y > tab.bounding_box(role(:dialog)).y
 }
@@ -233,7 +231,7 @@ test "on a phone, the explanation opens at its beginning" with test_tabs {
 test "on a touch screen, the longest names and a heap of 100,000 are whole" with test_tabs {
   set_time_limit(6m)
   (width, height) = each((320, 568), (390, 844), (1024, 768))
-  tab = open_paused(:finger, width, height)
+  tab = open_paused(device: :finger, size: (width, height))
   for control in ["Draw", "Tip all here"] { tab.tap(control) }
   expect tab.texts(css(".ledger tr:has(.mine) td:nth-child(2)")) == ["100,000"]
   for text in ["100,000", "Toffee Apples", "Hook-a-Duck", "Coconut Shy"] {
@@ -245,7 +243,7 @@ test "on a touch screen, the longest names and a heap of 100,000 are whole" with
 // touch screen.
 test "in any window, by mouse or by touch, all that's in the table is whole" with test_tabs {
   set_time_limit(24m)
-  tab = open_paused(each(Pointer.mouse, Pointer.finger), 1100, 700)
+  tab = open_paused(device: each(pointers))
   for control in ["Draw", "Tip all here"] { tab.click(control) }
   for (width, height) in windows() + [(1100, 900)] {
     tab.resize(width, height)

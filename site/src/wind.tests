@@ -3,7 +3,7 @@ import test_tabs { BrowserTab, css, role, wait }
 import ./fair { Fair }
 import ./stalls
 import ./testing/controls { draw_farm, next_result, pause_at, point_sign }
-import ./testing/opening { open_address, open_fair }
+import ./testing/opening { open_address, open_fair, open_paused }
 import ./testing/pixels { color_by_post, light_on_cord, look }
 import ./testing/readings {
   column, figures, is_due, ribbons_left, sign_between, signs_shown, standing,
@@ -17,8 +17,7 @@ fn wind_is(tab: BrowserTab, percent: Int) -> Bool {
 test "the keys take the wind down to 1% and up to 100%, a percent at a press, and no further"
     with test_tabs {
   set_time_limit(6m)
-  tab = open_fair()
-  tab.click("Pause")
+  tab = open_paused()
   expect wind_is(tab, 15) and is_due(tab, "1,438")
 
   tab.focus("Wind")
@@ -35,8 +34,7 @@ test "the keys take the wind down to 1% and up to 100%, a percent at a press, an
 
 test "a mouse or a finger drags the wind to either end" with test_tabs {
   set_time_limit(6m)
-  tab = open_fair(width: 320, height: 568)
-  tab.click("Pause")
+  tab = open_paused(size: (320, 568))
   slider = tab.bounding_box("Wind")
   (middle, down) = (slider.width / 2.0, slider.height / 2.0)
   for (end, percent) in [(1.0, 1), (slider.width - 1.0, 100)] {
@@ -165,8 +163,7 @@ fn heaps_by_name(tab: BrowserTab) -> List<(Text, Int)> {
 
 test "going to both ends and back alters no sign, ribbon, entry or heap" with test_tabs {
   set_time_limit(12m)
-  tab = open_fair()
-  tab.click("Pause")
+  tab = open_paused()
   point_sign(tab, "Puppets and Tombola", "Puppets → Tombola")
   expect is_due(tab, "3,440")
   for has_entered in [false, true] {
@@ -204,8 +201,7 @@ test "a fair that's drawn at either end opens from its link" with test_tabs {
 test "at 320 pixels across, the wind's words are on one line, and the slider stays where it is"
     with test_tabs {
   set_time_limit(12m)
-  tab = open_fair(width: 320, height: each(400, 568, 900))
-  tab.click("Pause")
+  tab = open_paused(size: (320, each(400, 568, 900)))
   for stall in 0..village.stall_count {
     tab.click("Play as {stalls.name(stall)}")
     tab.type("Wind", "1")

@@ -1,7 +1,7 @@
 // The page in windows of every size and shape.
 import test_tabs { BoundingBox, BrowserTab, css, role, wait }
 import ./stalls
-import ./testing/controls { Pointer }
+import ./testing/controls { Device, pointers }
 import ./testing/opening { open_paused, windows }
 import ./testing/pixels { pixels_per_unit }
 import ./testing/readings { ribbons_left }
@@ -11,7 +11,7 @@ import ./village
 fn playing(tab: BrowserTab) -> List<Text> { tab.texts(css(".yours h2")) }
 
 // A step scrolls to its target and presses the middle, and fails if something else is there.
-fn press_every_post_and_name(tab: BrowserTab, pointer: Pointer) {
+fn press_every_post_and_name(tab: BrowserTab, pointer: Device) {
   for id in 0..village.path_count {
     pointer.press(tab, words.post(id))
     expect tab.is_visible(role(:menu, words.post(id))) and playing(tab) == ["Cider Press"]
@@ -28,16 +28,16 @@ test "on a small phone held sideways, each post opens its menu and each name cho
     with test_tabs {
   set_time_limit(6m)
   (width, height) = each((667, 331), (640, 304), (568, 320))
-  tab = open_paused(:finger, width, height)
+  tab = open_paused(device: :finger, size: (width, height))
   press_every_post_and_name(tab, :finger)
 }
 
 test "in a small window, every post and name can be pressed, and so can the panel's controls"
     with test_tabs {
   set_time_limit(6m)
-  pointer = each(Pointer.mouse, Pointer.finger)
+  pointer = each(pointers)
   (width, height) = each((412, 380), (360, 340), (320, 256))
-  tab = open_paused(pointer, width, height)
+  tab = open_paused(device: pointer, size: (width, height))
   expect tab.bounding_box(css(".green")).width > 300.0
   press_every_post_and_name(tab, pointer)
 
@@ -66,7 +66,7 @@ fn middle(box: BoundingBox) -> BoundingBox {
 
 // Only a name can get in a post's way, so this presses just the posts that have one over their
 // middles.
-fn press_posts_under_names(tab: BrowserTab, pointer: Pointer) {
+fn press_posts_under_names(tab: BrowserTab, pointer: Device) {
   names = tab.bounding_boxes(css(".stall-name"))
   for id, post in tab.bounding_boxes(css(".post")) {
     if not names.any(name => name.overlaps(middle(post))) { continue }
@@ -82,8 +82,8 @@ const least_pixels_per_unit = 2.15
 test "in any window, the village is large enough to play, and nothing scrolls sideways"
     with test_tabs {
   set_time_limit(24m)
-  pointer = each(Pointer.mouse, Pointer.finger)
-  tab = open_paused(pointer, 1100, 700)
+  pointer = each(pointers)
+  tab = open_paused(device: pointer)
   for (width, height) in windows() {
     tab.resize(width, height)
     wait(250ms)
@@ -102,8 +102,8 @@ test "in any window, the village is large enough to play, and nothing scrolls si
 // These windows have the smallest greens. A star makes a name wider.
 test "whichever stall has the star, the middle of each post opens its menu" with test_tabs {
   set_time_limit(12m)
-  pointer = each(Pointer.mouse, Pointer.finger)
-  tab = open_paused(pointer, 1100, 700)
+  pointer = each(pointers)
+  tab = open_paused(device: pointer)
   for (width, height) in [(320, 568), (640, 350), (710, 256)] {
     tab.resize(width, height)
     wait(250ms)
@@ -117,7 +117,7 @@ test "whichever stall has the star, the middle of each post opens its menu" with
 
 test "a window that has room keeps the panel beside the green" with test_tabs {
   set_time_limit(6m)
-  tab = open_paused(each(Pointer.mouse, Pointer.finger), 1100, 700)
+  tab = open_paused(device: each(pointers))
   for (width, height) in [
     (640, 360), (667, 375), (740, 340), (844, 390), (1280, 256), (1280, 800),
   ] {

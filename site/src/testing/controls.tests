@@ -5,15 +5,23 @@ import ../words
 import ./pixels { pixel_for }
 import ./readings { seconds_on_clock }
 
-pub type Pointer = mouse | finger
+pub type Device = mouse | finger | keyboard
 
-pub fn Pointer.press(self, tab: BrowserTab, target: Str) {
-  if self == :finger { tab.tap(target) } else { tab.click(target) }
+pub const pointers: List<Device> = [:mouse, :finger]
+
+pub fn Device.press(self, tab: BrowserTab, target: Str) {
+  match self {
+    :mouse => tab.click(target)
+    :finger => tab.tap(target)
+    :keyboard => tab.press_in(target, "enter")
+  }
 }
 
 // Presses whatever is at this place in the window. A step scrolls its target into view, so this
 // one's target is the whole page, which must stay where it is.
-pub fn Pointer.press_at(self, tab: BrowserTab, x: F64, y: F64) {
+pub fn Device.press_at(self, tab: BrowserTab, x: F64, y: F64) {
+  require pointers.has(self)
+
   page = tab.bounding_box(css("main"))
   if self == :finger {
     tab.finger_down(css("main"), x - page.x, y - page.y)

@@ -1,29 +1,35 @@
 // How the tests open the page.
 import random
 import test_tabs { BrowserTab, open_blank_tab, wait }
-import ./controls { Pointer }
+import ./controls { Device }
 
-// Drawing is slow without a real GPU, so it's off except when a test looks.
-pub fn open_fair(width: Int = 1100, height: Int = 700, number: Int = 7) -> BrowserTab {
-  open_address("/#{number}", width: width, height: height)
+// Its width and height, in pixels.
+pub type WindowSize = (Int, Int)
+
+pub const usual_size: WindowSize = (1100, 700)
+
+pub fn open_fair(number: Int = 7, size: WindowSize = usual_size) -> BrowserTab {
+  open_address("/#{number}", size: size)
 }
 
-pub fn open_address(address: Str, width: Int = 1100, height: Int = 700) -> BrowserTab {
-  visit_in(open_blank_tab(), address, width, height)
-}
-
-// Opens fair 7 and pauses it at once. A finger comes with a touch screen, which has larger
-// controls.
-pub fn open_paused(pointer: Pointer, width: Int, height: Int) -> BrowserTab {
-  tab = open_blank_tab(browser: pointer.name)
-  if pointer == :finger { tab.add_touch_screen() }
-  pointer.press(visit_in(tab, "/#7", width, height), "Pause")
+// Opens fair 7 and pauses it at once.
+pub fn open_paused(device: Device = :mouse, size: WindowSize = usual_size) -> BrowserTab {
+  tab = open_address("/#7", device: device, size: size)
+  device.press(tab, "Pause")
   tab
 }
 
-fn visit_in(tab: BrowserTab, address: Str, width: Int, height: Int) -> BrowserTab {
+// A finger comes with a touch screen, which has larger controls. Drawing is slow without a real
+// GPU, so it's off except when a test looks.
+pub fn open_address(
+  address: Str,
+  device: Device = :mouse,
+  size: WindowSize = usual_size,
+) -> BrowserTab {
+  tab = open_blank_tab(browser: device.name)
+  if device == :finger { tab.add_touch_screen() }
   tab.add_gpu()
-  tab.resize(width, height)
+  tab.resize(size.0, size.1)
   tab.set_frame_rate(4)
   tab.visit(address)
   tab.set_gpu_drawing(false)
