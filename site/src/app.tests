@@ -5,10 +5,10 @@ import ./stalls
 import ./testing/controls { Device, point_sign, press_on_green }
 import ./testing/opening { open_fair, open_paused }
 import ./testing/pixels {
-  brightness, color_by_post, color_on_green, is_blue, is_gold, is_magenta, is_red, is_white, look,
-  shows_sign,
+  brightness, cider_press, color_by_post, color_on_green, has_dashed_ring, is_blue, is_gold,
+  is_magenta, is_red, is_white, look, shows_sign,
 }
-import ./testing/readings { sign_between }
+import ./testing/readings { column, is_due, playing, ribbons_left, sign_between, wind_is }
 import ./village { Stall, Way }
 import ./words
 
@@ -68,13 +68,13 @@ test "the player turns a sign, gets what its menu promised, and can untie it" wi
   set_time_limit(6m)
   tab = open_fair()
   expect tab.texts(css(".yours h2, .place")) == ["Cider Press", "12th"]
-  expect tab.is_visible("Due 1,438 tickets in the long run")
+  expect is_due(tab, "1,438")
 
   tab.click("Signpost between Puppets and Tombola")
   expect tab.texts(css(".post-menu b")) == ["+2,002", "keep", "+1,847"]
   tab.click(css("[role=menuitemradio]", showing: "Puppets → Tombola"))
-  expect tab.is_visible("Due 3,440 tickets in the long run")
-  expect tab.attribute(css(".ribbons"), "aria-label") == "4 ribbons left"
+  expect is_due(tab, "3,440")
+  expect ribbons_left(tab) == "4 ribbons left"
 
   wait(1s)
   look(tab)
@@ -84,7 +84,7 @@ test "the player turns a sign, gets what its menu promised, and can untie it" wi
 
   tab.click("Signpost between Puppets and Tombola")
   tab.click("Untie the ribbon")
-  expect tab.is_visible("Due 1,438 tickets in the long run")
+  expect is_due(tab, "1,438")
 }
 
 // Whether the open menu's three figures end at the same place, to within half a pixel.
@@ -133,8 +133,8 @@ test "ribbons last through every other control, the rivals and the warden" with 
   wait(14500ms)
   tab.click("Pause")
   expect tab.is_visible("The warden repaints the signs for a new raffle.")
-  expect tab.is_visible("The wind takes 30%") and tab.texts(css(".yours h2")) == ["Ices"]
-  expect tab.attribute(css(".ribbons"), "aria-label") == "3 ribbons left"
+  expect wind_is(tab, 30) and playing(tab) == ["Ices"]
+  expect ribbons_left(tab) == "3 ribbons left"
   expect sign_between(tab, "Puppets and Tombola") == "Puppets → Tombola"
 
   // Untying one leaves the other.
@@ -161,8 +161,8 @@ test "a sixth sign is refused until the ribbons are untied" with test_tabs {
   expect tab.is_disabled(css("[role=menuitemradio]", showing: "No sign"))
   tab.press("escape")
   tab.click("Untie all")
-  expect tab.attribute(css(".ribbons"), "aria-label") == "5 ribbons left"
-  expect tab.is_visible("Due 1,438 tickets in the long run")
+  expect ribbons_left(tab) == "5 ribbons left"
+  expect is_due(tab, "1,438")
 }
 
 // With the hinted sign, Cider Press would have 3,440 tickets.
@@ -173,12 +173,7 @@ test "a hint opens the best post, and dashed rings show what it would do" with t
   expect tab.texts(css(".tried span")) == ["Puppets → Tombola"]
 
   look(tab)
-  radius = F64(layout.radius_for(3440))
-  samples = [-0.12, -0.06, 0.0, 0.06].map(angle => {
-    color_on_green(tab, 57.0 + radius * angle.cos(), -11.0 + radius * angle.sin())
-  })
-
-  expect samples.any(color => is_gold(color) and color.g > 200)
+  expect has_dashed_ring(tab, cider_press, 3440)
 }
 
 test "a hint can be asked for and taken with the Enter key" with test_tabs {
@@ -189,7 +184,7 @@ test "a hint can be asked for and taken with the Enter key" with test_tabs {
   expect tab.texts(css(".tried span")) == ["Tombola → Coconut Shy"]
 
   tab.press("enter")
-  expect tab.is_visible("Due 18,188 tickets in the long run")
+  expect is_due(tab, "18,188")
 }
 
 // In this fair, each of a menu's three choices is the hint for some stall.
@@ -300,7 +295,7 @@ test "on a phone that's held sideways, a press on the end of a name chooses that
   tab.point_at(css(".green"), name.x - green.x + 6.0, name.y - green.y + name.height / 2.0)
   tab.pointer_down()
   tab.pointer_up()
-  expect tab.texts(css(".yours h2")) == ["Coconut Shy"]
+  expect playing(tab) == ["Coconut Shy"]
 }
 
 // A step fails if the pointer finds something else where it's sent.
@@ -331,14 +326,14 @@ test "the fair goes on as it was after the browser takes its GPU away" with test
   wait(4s)
   look(tab)
   expect is_red(color_on_green(tab, -38.0, -31.8)) and shows_sign(tab, 7, 8)
-  expect tab.attribute(css(".ribbons"), "aria-label") == "4 ribbons left"
+  expect ribbons_left(tab) == "4 ribbons left"
 }
 
 // Changing only the end of an address doesn't load a page again.
 test "a number that's typed into the address of an open fair opens that fair" with test_tabs {
   set_time_limit(6m)
   tab = open_fair(number: 6)
-  expect tab.texts(css(".yours h2")) == ["Tombola"]
+  expect playing(tab) == ["Tombola"]
 
   tab.visit("/#7")
   wait(250ms)
@@ -348,9 +343,9 @@ test "a number that's typed into the address of an open fair opens that fair" wi
 test "a number that's too long for an Int always opens the same fair" with test_tabs {
   tab = open_blank_tab()
   tab.visit("/#12345678901234567890")
-  rings = tab.texts(css(".ledger tbody td:nth-child(3)"))
+  rings = column(tab, :ring)
   tab.reload()
-  expect rings.size == 12 and tab.texts(css(".ledger tbody td:nth-child(3)")) == rings
+  expect rings.size == 12 and column(tab, :ring) == rings
 }
 
 test "without WebGPU, the page says so" with test_tabs {

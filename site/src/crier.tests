@@ -2,6 +2,7 @@ import test_tabs { BrowserTab, css, role, wait }
 import ./testing/controls { next_result, pause_at }
 import ./testing/opening { open_fair }
 import ./testing/pixels { brightness, color_on_green, is_gold, look }
+import ./testing/readings { entry, own_cell, wins_shown }
 
 test "the crier reports each move and circle, latest first" with test_tabs {
   set_time_limit(6m)
@@ -42,13 +43,9 @@ test "the wheel counts down to the bell, and the golden ticket's stall gets fire
   tab.click("Stroll")
   look(tab)
   expect tab.is_visible("Pickles wins the raffle")
-  expect tab.texts(css(".ledger tbody td:nth-child(4)")).filter(wins => wins != "") == ["1"]
+  expect wins_shown(tab) == ["1"]
   expect brightness(color_on_green(tab, 48.0, 40.0)) < 170
   expect light_over_pickles(tab) > sky + 30
-}
-
-fn wins_of_player(tab: BrowserTab) -> List<Text> {
-  tab.texts(css(".ledger tr:has(.mine) td:nth-child(4)"))
 }
 
 // In this fair, Cider Press has the golden ticket at both of the first two bells.
@@ -59,7 +56,7 @@ test "a stall wins twice, the second time as the player's" with test_tabs {
   wait(13750ms)
   expect tab.texts(css(".bell b")) == ["Cider Press wins the raffle"]
   expect tab.texts(css(".news li")).has("The bell! Cider Press holds the golden ticket.")
-  expect wins_of_player(tab) == [""]
+  expect own_cell(tab, :wins) == [""]
 
   wait(1s)
   expect tab.texts(css(".news li"))[0] == "The warden repaints the signs for a new raffle."
@@ -71,10 +68,10 @@ test "a stall wins twice, the second time as the player's" with test_tabs {
   tab.click("Play as Tombola")
   pause_at(tab, 2)
   tab.click("Play as Cider Press")
-  expect wins_of_player(tab) == ["1"]
+  expect own_cell(tab, :wins) == ["1"]
 
   expect next_result(tab) == ["You win the raffle!"]
-  expect wins_of_player(tab) == ["2"]
+  expect own_cell(tab, :wins) == ["2"]
 
   tab.click("Play as Ices")
   expect tab.texts(css(".bell b")) == ["You win the raffle!"]
@@ -90,8 +87,6 @@ test "taking over the winning stall after the bell doesn't make its win the play
   expect tab.texts(css(".bell b")) == ["Cider Press wins the raffle"]
 }
 
-fn entry(tab: BrowserTab) -> List<Text> { tab.texts(css(".entry")) }
-
 test "taking over the golden ticket's stall just before the bell doesn't win the raffle"
     with test_tabs {
   set_time_limit(6m)
@@ -105,7 +100,7 @@ test "taking over the golden ticket's stall just before the bell doesn't win the
   pause_at(tab, 1)
   tab.click("Play as Pickles")
   expect entry(tab) == ["Your entry is Cider Press"]
-  expect next_result(tab) == ["Pickles wins the raffle"] and wins_of_player(tab) == ["1"]
+  expect next_result(tab) == ["Pickles wins the raffle"] and own_cell(tab, :wins) == ["1"]
   expect entry(tab) == ["Entries close at 0:30"]
 }
 
@@ -119,7 +114,7 @@ test "the stall that's being played at 0:31 wins for the player, who has since l
   pause_at(tab, 10)
   tab.click("Play as Ices")
   expect entry(tab) == ["Your entry is Puppets"]
-  expect next_result(tab) == ["You win the raffle!"] and wins_of_player(tab) == [""]
+  expect next_result(tab) == ["You win the raffle!"] and own_cell(tab, :wins) == [""]
 }
 
 test "a stall that's chosen while paused at 0:30 is too late" with test_tabs {
@@ -139,7 +134,7 @@ test "a stall that's too late for one raffle is the entry for the next" with tes
   pause_at(tab, 20)
   tab.click("Play as Pickles")
   expect next_result(tab) == ["Pickles wins the raffle"]
-  expect next_result(tab) == ["You win the raffle!"] and wins_of_player(tab) == ["2"]
+  expect next_result(tab) == ["You win the raffle!"] and own_cell(tab, :wins) == ["2"]
 }
 
 // Toffee Apples has the longest name. Fiddlers' is nearest to the entry, and a star widens it.

@@ -2,12 +2,14 @@ import test_tabs { BrowserTab, TestColor, css, open_tab, role, wait }
 import ./drawing { Drawing }
 import ./helpers { farm }
 import ./testing/controls {
-  Device, draw_farm, next_result, pause_at, point_sign, pointers, touch_green,
+  Device, draw_farm, draw_farm_as_coconut_shy, next_result, pause_at, point_sign, pointers,
+  touch_green,
 }
 import ./testing/opening { open_address, open_fair, open_paused, windows }
 import ./testing/pixels { brightness, color_on_green, is_magenta, light_on_cord, look, shows_sign }
 import ./testing/readings {
-  column, farm_as_shown, figures, is_due, ribbons_left, sign_between, signs_shown, standing,
+  column, farm_as_shown, figures, is_due, out_of_place, own_cell, ribbons_left, sign_between,
+  signs_shown, standing, wins_shown,
 }
 
 // The clock, the entry, the ribbons and the news.
@@ -47,15 +49,15 @@ test "the farm can be drawn, and three minutes bring no rival, warden or bell" w
   expect light_on_cord(tab) < 110
 
   draw_farm(tab)
-  expect column(tab, 1)[..4] == ["Tombola", "Hot Pies", "Fiddlers", "Coconut Shy"]
-  expect figures(tab, 3) == [26_434, 23_648, 21_418, 8500] + List.filled(8, 2500)
+  expect column(tab, :stall)[..4] == ["Tombola", "Hot Pies", "Fiddlers", "Coconut Shy"]
+  expect figures(tab, :ring) == [26_434, 23_648, 21_418, 8500] + List.filled(8, 2500)
   expect not tab.is_checked("Rivals rest")
 
   tab.click("Hurry")
   wait(36s)
   expect signs_shown(tab) == farm_as_shown
-  expect column(tab, 4).all(wins => wins == "") and not tab.is_visible(css(".bell"))
-  expect (figures(tab, 2)[0] - 26_434).abs() < 500
+  expect column(tab, :wins).all(wins => wins == "") and not tab.is_visible(css(".bell"))
+  expect (figures(tab, :heap)[0] - 26_434).abs() < 500
   expect tab.is_visible("100,000 in the heaps, and 100,000 in the rings")
   look(tab)
   expect light_on_cord(tab) > 150
@@ -68,7 +70,7 @@ test "on the drawing board, a hint can be taken and a held heap raises a gust" w
   tab.click("Hurry")
   touch_green(tab, 0.0, 14.0)
   wait(4s)
-  expect figures(tab, 2)[0] < 15_000 and figures(tab, 3)[0] == 27_135
+  expect figures(tab, :heap)[0] < 15_000 and figures(tab, :ring)[0] == 27_135
   tab.finger_up()
 
   tab.click("Hint")
@@ -97,7 +99,7 @@ test "a heap that's held as Draw is pressed has no gust when the fair comes back
   tab.finger_up()
   tab.press_in("Cancel", "enter")
   wait(5s)
-  expect figures(tab, 2)[0] > 22_000
+  expect figures(tab, :heap)[0] > 22_000
 }
 
 test "Draw is disabled without the green, but a drawing can be canceled without it" with test_tabs {
@@ -124,10 +126,6 @@ fn is_all_at_ices(tab: BrowserTab) -> Bool {
     >= 4
 }
 
-fn out_of_place(tab: BrowserTab) -> Int? {
-  (try tab.texts(css(".out-of-place")).first()).replace(",", "").cut(' ').0.to_int()
-}
-
 test "tipping puts every ticket at the player's stall, even while paused, and then they settle"
     with test_tabs {
   set_time_limit(6m)
@@ -136,8 +134,9 @@ test "tipping puts every ticket at the player's stall, even while paused, and th
   draw_farm(tab)
   tab.click("Play as Ices")
   tab.click("Tip all here")
-  expect tab.texts(css(".ledger tr:has(.mine) td:nth-child(2)")) == ["100,000"]
-  expect figures(tab, 2).count(heap => heap == 0) == 11 and tab.is_visible("97,500 out of place")
+  expect own_cell(tab, :heap) == ["100,000"]
+  expect figures(tab, :heap).count(heap => heap == 0) == 11
+    and tab.is_visible("97,500 out of place")
 
   look(tab)
   expect is_all_at_ices(tab) and not is_magenta(color_on_green(tab, -33.0, 17.0))
@@ -147,7 +146,7 @@ test "tipping puts every ticket at the player's stall, even while paused, and th
 
   tab.click("Hurry")
   wait(24s)
-  expect out_of_place(tab) is some(count) and count < 1000
+  expect out_of_place(tab) < 1000
 }
 
 test "after Cancel the fair is as it was left, in the picture too, and has the same winner"
@@ -178,8 +177,6 @@ test "after Cancel the fair is as it was left, in the picture too, and has the s
   expect next_result(tab) == ["Pickles wins the raffle"]
 }
 
-fn wins(tab: BrowserTab) -> List<Text> { column(tab, 4).filter(count => count != "") }
-
 // Its signs, all that it shows in the first seconds, and the winners of its first two raffles.
 fn course_of_fair(tab: BrowserTab) -> List<Text> {
   wait(5s)
@@ -196,18 +193,16 @@ test "a drawn fair opens afresh, and runs for its author just as for anyone who 
   author = open_fair()
   point_sign(author, "Puppets and Tombola", "Puppets → Tombola")
   _ = next_result(author)
-  expect wins(author) == ["1"]
+  expect wins_shown(author) == ["1"]
 
-  draw_farm(author)
-  expect wins(author) == []
-  for control in ["Play as Coconut Shy", "Rivals rest", "Tip all here", "Hurry", "Open the fair"] {
-    author.click(control)
-  }
+  draw_farm_as_coconut_shy(author)
+  expect wins_shown(author) == []
+  for control in ["Rivals rest", "Tip all here", "Hurry", "Open the fair"] { author.click(control) }
 
   expect standing(author) == ["Coconut Shy", "4th", "Due 8,500 tickets in the long run"]
-  expect ribbons_left(author) == "5 ribbons left" and wins(author) == []
+  expect ribbons_left(author) == "5 ribbons left" and wins_shown(author) == []
   expect author.texts(role(:timer)) == ["1:07"] and author.is_checked("Rivals rest")
-  expect figures(author, 2).all(heap => 0 < heap < 30_000)
+  expect figures(author, :heap).all(heap => 0 < heap < 30_000)
   link = author.address()
   expect link == "/#{farm(4, are_rivals_resting: true).link()}"
 
@@ -218,20 +213,14 @@ test "a drawn fair opens afresh, and runs for its author just as for anyone who 
   expect course_of_fair(open_address(link)) == course
 }
 
-fn open_farm_as_coconut_shy() -> BrowserTab {
-  tab = open_fair()
-  draw_farm(tab)
-  tab.click("Play as Coconut Shy")
-  tab.click("Open the fair")
-  tab
-}
-
 // Once the ribbon is tied, no rival has a move that pays. So it's also tied after they have moved.
 test "the warden puts the drawing back around a ribbon, and play doesn't alter the link"
     with test_tabs {
   set_time_limit(24m)
   is_tied_at_once = each(true, false)
-  tab = open_farm_as_coconut_shy()
+  tab = open_fair()
+  draw_farm_as_coconut_shy(tab)
+  tab.click("Open the fair")
   link = tab.address()
   if not is_tied_at_once { pause_at(tab, 40) }
   point_sign(tab, "Coconut Shy and Tombola", "Tombola → Coconut Shy")
@@ -263,7 +252,9 @@ test "the warden puts the drawing back around a ribbon, and play doesn't alter t
 test "Copy link gives a drawn fair's link, and Back opens the fair that it replaced"
     with test_tabs {
   set_time_limit(6m)
-  tab = open_farm_as_coconut_shy()
+  tab = open_fair()
+  draw_farm_as_coconut_shy(tab)
+  tab.click("Open the fair")
   tab.click("Copy link")
   expect tab.copied() is some(link) and link.ends_with("/#{farm(4).link()}")
 

@@ -2,13 +2,13 @@ import test_tabs { BrowserTab, css, open_tab, role, wait }
 import ./helpers { farm }
 import ./testing/controls { point_sign }
 import ./testing/opening { open_address, open_fair }
-import ./testing/readings { ribbons_left, signs_shown, standing }
+import ./testing/readings { ribbons_left, signs_shown, standing, wind_is }
 
 const refusal = "That link doesn't open a fair."
 
 fn is_the_farm_at_its_start(tab: BrowserTab) -> Bool {
   standing(tab) == ["Coconut Shy", "4th", "Due 8,500 tickets in the long run"]
-    and tab.is_visible("The wind takes 20%")
+    and wind_is(tab, 20)
     and ribbons_left(tab) == "5 ribbons left"
     and tab.texts(role(:timer)) == ["1:07"]
 }
@@ -49,7 +49,7 @@ test "an unsound link is refused, and an open fair keeps its ribbon and its cloc
 test "a fresh page refuses an unsound link, and opens an ordinary fair" with test_tabs {
   set_time_limit(6m)
   tab = open_address("/#{farm(4).link()[..13]}")
-  expect tab.is_visible(refusal) and tab.is_visible("The wind takes 15%")
+  expect tab.is_visible(refusal) and wind_is(tab, 15)
   expect tab.texts(role(:timer)) == ["1:07"] and ribbons_left(tab) == "5 ribbons left"
 }
 

@@ -1,33 +1,8 @@
 import test_tabs { BrowserTab, css }
-import ./layout { Layout }
 import ./testing/controls { point_sign }
 import ./testing/opening { open_paused }
-import ./testing/pixels { color_on_green, is_gold, look }
-import ./testing/readings { column, figures, is_due }
-
-// These two stand at the village's edges, with only grass beyond them.
-const cider_press: Stall = 6
-const puppets: Stall = 7
-
-// Looks on the side of a stall that faces out of the village. The angles span one dash and one gap.
-fn is_dashed_at(tab: BrowserTab, stall: Stall, radius: F64) -> Bool {
-  tent = Layout(1.5).place(stall)
-  outward = if tent.x < 0 { -1.0 } else { 1.0 }
-  [-0.12, -0.06, 0.0, 0.06].any(angle => {
-    (across, down) = (radius * angle.cos() * outward, radius * angle.sin())
-    color = color_on_green(tab, F64(tent.x) + across, F64(tent.y) + down)
-    is_gold(color) and color.g > 200
-  })
-}
-
-fn has_dashed_ring(tab: BrowserTab, stall: Stall, tickets: Int) -> Bool {
-  is_dashed_at(tab, stall, F64(layout.radius_for(tickets)))
-}
-
-// This covers rings of up to 35,000 tickets. Every stall has a dashed ring, or else none does.
-fn has_any_dashed_ring(tab: BrowserTab) -> Bool {
-  List.filled_by(36, k => 5.0 + F64(k) / 4.0).any(radius => is_dashed_at(tab, puppets, radius))
-}
+import ./testing/pixels { cider_press, has_any_dashed_ring, has_dashed_ring, look, puppets }
+import ./testing/readings { figure_of, is_due }
 
 const no_sign_row = "[role=menuitemradio]:nth-of-type(3)"
 
@@ -74,10 +49,6 @@ test "untying is forecast by the sign from before the ribbon, and not at all if 
   expect not has_any_dashed_ring(tab)
 }
 
-fn ring_of_puppets(tab: BrowserTab) -> Int {
-  figures(tab, 3)[column(tab, 1).find("Puppets") else panic("it isn't in the table")]
-}
-
 // Sets the post between Ices and Puppets by these choices, from how it began, and opens its menu.
 fn open_menu_after(tab: BrowserTab, choices: [Text]) {
   if tab.is_enabled("Untie all") { tab.click("Untie all") }
@@ -93,14 +64,14 @@ test "whichever row of a menu the mouse or the keys are on, the dashed rings sho
   choices: List<Text> = each([], ["Ices → Puppets"], ["Puppets → Ices", "No sign"])
   tab = open_paused()
   open_menu_after(tab, choices)
-  now = ring_of_puppets(tab)
+  now = figure_of(tab, "Puppets", :ring)
   rows = List.filled_by(tab.count(css(".post-menu button")), k => {
     css(".post-menu button:nth-of-type({k + 1})")
   })
 
   for k, row in rows {
     tab.click(row)
-    outcome = ring_of_puppets(tab)
+    outcome = figure_of(tab, "Puppets", :ring)
     open_menu_after(tab, choices)
     for is_by_key in [false, true] {
       tab.hover(rows[(k - 1).floor_mod(rows.size)])

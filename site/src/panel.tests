@@ -1,15 +1,15 @@
 import test_tabs { BrowserTab, css, role, wait }
 import ./testing/controls { hover_on_green, pointers, press_on_green, touch_green }
 import ./testing/opening { open_fair, open_paused, windows }
-import ./testing/readings { column, figures }
+import ./testing/readings { column, figures, own_cell, playing, wind_is }
 
 test "the ledger ranks the stalls by their rings, and both of its columns add up" with test_tabs {
   set_time_limit(6m)
   tab = open_fair()
-  expect column(tab, 1)[..3] == ["Puppets", "Tombola", "Coconut Shy"]
-  expect figures(tab, 3)[..3] == [27_135, 21_766, 14_603]
-  expect figures(tab, 2) != figures(tab, 3)
-  expect figures(tab, 2).sum() == 100_000 and figures(tab, 3).sum() == 100_000
+  expect column(tab, :stall)[..3] == ["Puppets", "Tombola", "Coconut Shy"]
+  expect figures(tab, :ring)[..3] == [27_135, 21_766, 14_603]
+  expect figures(tab, :heap) != figures(tab, :ring)
+  expect figures(tab, :heap).sum() == 100_000 and figures(tab, :ring).sum() == 100_000
   expect tab.is_visible("100,000 in the heaps, and 100,000 in the rings")
 }
 
@@ -19,7 +19,7 @@ test "the line under the table counts the tickets that are over their rings" wit
   wait(250ms)
   for wind in ["15", "60"] {
     tab.type("Wind", wind)
-    (heaps, rings) = (figures(tab, 2), figures(tab, 3))
+    (heaps, rings) = (figures(tab, :heap), figures(tab, :ring))
     gaps = List.filled_by(12, row => (heaps[row] - rings[row]).abs())
     expect tab.texts(css(".out-of-place")) == ["{(gaps.sum() / 2).with_commas()} out of place"]
   }
@@ -28,7 +28,7 @@ test "the line under the table counts the tickets that are over their rings" wit
 // Plays as a stall, and reads its place and its ring.
 fn standing_of(tab: BrowserTab, name: Str) -> List<Text> {
   tab.click("Play as {name}")
-  tab.texts(css(".place, .ledger tr:has(.mine) td:nth-child(3)"))
+  tab.texts(css(".place")) + own_cell(tab, :ring)
 }
 
 // Only the wind feeds these three, and each is due 4,684.57 tickets.
@@ -40,7 +40,7 @@ test "equal stalls share a place, though rounding parts their rings" with test_t
   expect standing_of(tab, "Hook-a-Duck") == ["joint 10th", "4,685"]
   expect standing_of(tab, "Tombola") == ["joint 10th", "4,684"]
   expect standing_of(tab, "Pickles") == ["9th", "5,481"]
-  expect figures(tab, 3).sum() == 100_000
+  expect figures(tab, :ring).sum() == 100_000
 }
 
 test "all who tie for most get first place's look, and the next stall counts them" with test_tabs {
@@ -60,25 +60,25 @@ test "all who tie for most get first place's look, and the next stall counts the
 test "while the rivals rest, the heaps catch up with their rings" with test_tabs {
   set_time_limit(6m)
   tab = open_fair()
-  rings = figures(tab, 3)
+  rings = figures(tab, :ring)
   tab.click("Rivals rest")
   tab.click("Hurry")
   wait(15s)
-  expect figures(tab, 3) == rings
-  for row, heap in figures(tab, 2) { expect (heap - rings[row]).abs() < 500 }
+  expect figures(tab, :ring) == rings
+  for row, heap in figures(tab, :heap) { expect (heap - rings[row]).abs() < 500 }
 }
 
 test "a pause stops the tickets, and a stronger wind evens out the rings" with test_tabs {
   set_time_limit(6m)
   tab = open_paused()
   wait(500ms)
-  heaps = figures(tab, 2)
+  heaps = figures(tab, :heap)
   wait(2s)
-  expect figures(tab, 2) == heaps
+  expect figures(tab, :heap) == heaps
 
   tab.type("Wind", "60")
-  expect tab.is_visible("The wind takes 60%")
-  expect figures(tab, 3).all(ring => 5000 < ring < 16_000)
+  expect wind_is(tab, 60)
+  expect figures(tab, :ring).all(ring => 5000 < ring < 16_000)
 }
 
 // Tombola's only sign leads to Puppets, which is first in the ledger.
@@ -89,11 +89,11 @@ test "a gust at one stall starves the next, which recovers when it's let go" wit
   tab.click("Hurry")
   press_on_green(tab, 0.0, 14.0)
   wait(4s)
-  expect figures(tab, 2)[0] < 15_000 and figures(tab, 3)[0] == 27_135
+  expect figures(tab, :heap)[0] < 15_000 and figures(tab, :ring)[0] == 27_135
 
   tab.pointer_up()
   wait(8s)
-  expect figures(tab, 2)[0] > 25_000
+  expect figures(tab, :heap)[0] > 25_000
 }
 
 // A browser sends several of these events together, so each is also sent by itself. In another tab,
@@ -113,7 +113,7 @@ test "a gust ends however the hold does, and a pointer that hovers raises none" 
     }
 
     wait(3s)
-    expect figures(tab, 2)[0] < 15_000
+    expect figures(tab, :heap)[0] < 15_000
 
     match ending {
       :dragged_off => hover_on_green(tab, 90.0, 14.0)
@@ -129,7 +129,7 @@ test "a gust ends however the hold does, and a pointer that hovers raises none" 
 
     if ending != :dragged_off { hover_on_green(tab, 1.0, 14.0) }
     wait(5s)
-    expect figures(tab, 2)[0] > 22_000
+    expect figures(tab, :heap)[0] > 22_000
     if ending != :touch_interrupted { tab.pointer_up() }
   }
 }
@@ -145,11 +145,11 @@ test "a gust ends when the window loses the focus, though its tab is still showi
   tab.focus("Play as Hook-a-Duck")
   tab.press("shift+tab")
   wait(3s)
-  expect tab.is_focused("Play as Toffee Apples") and figures(tab, 2)[0] < 15_000
+  expect tab.is_focused("Play as Toffee Apples") and figures(tab, :heap)[0] < 15_000
 
   tab.press("shift+tab")
   wait(5s)
-  expect figures(tab, 2)[0] > 22_000
+  expect figures(tab, :heap)[0] > 22_000
 }
 
 test "a gust goes on while its finger is down, though another taps the grass" with test_tabs {
@@ -161,7 +161,7 @@ test "a gust goes on while its finger is down, though another taps the grass" wi
   tab.finger_down(css(".green"), 20.0, 20.0, finger: 2)
   tab.finger_up(finger: 2)
   wait(3s)
-  expect figures(tab, 2)[0] < 15_000
+  expect figures(tab, :heap)[0] < 15_000
 }
 
 test "a mouse that hovers raises no gust, though a finger is on the grass" with test_tabs {
@@ -172,7 +172,7 @@ test "a mouse that hovers raises no gust, though a finger is on the grass" with 
   tab.finger_down(css(".green"), 20.0, 20.0)
   hover_on_green(tab, 0.0, 14.0)
   wait(3s)
-  expect figures(tab, 2)[0] > 22_000
+  expect figures(tab, :heap)[0] > 22_000
 }
 
 test "holding G on a stall's name raises a gust there, until it's let go or the focus moves"
@@ -185,11 +185,11 @@ test "holding G on a stall's name raises a gust there, until it's let go or the 
     tab.focus("Play as Tombola")
     tab.key_down("g")
     wait(3s)
-    expect figures(tab, 2)[0] < 15_000 and tab.texts(css(".yours h2")) == ["Cider Press"]
+    expect figures(tab, :heap)[0] < 15_000 and playing(tab) == ["Cider Press"]
 
     if is_let_go { tab.key_up("g") } else { tab.focus("Hint") }
     wait(5s)
-    expect figures(tab, 2)[0] > 22_000
+    expect figures(tab, :heap)[0] > 22_000
   }
 }
 
@@ -204,7 +204,7 @@ test "a key that's let go while the GPU is away doesn't leave a gust blowing" wi
   wait(500ms)
   tab.key_up("g")
   wait(6s)
-  expect figures(tab, 2)[0] > 22_000
+  expect figures(tab, :heap)[0] > 22_000
 }
 
 test "the panel says where the player's share comes from, and how the fair works" with test_tabs {
@@ -233,7 +233,7 @@ test "on a touch screen, the longest names and a heap of 100,000 are whole" with
   (width, height) = each((320, 568), (390, 844), (1024, 768))
   tab = open_paused(device: :finger, size: (width, height))
   for control in ["Draw", "Tip all here"] { tab.tap(control) }
-  expect tab.texts(css(".ledger tr:has(.mine) td:nth-child(2)")) == ["100,000"]
+  expect own_cell(tab, :heap) == ["100,000"]
   for text in ["100,000", "Toffee Apples", "Hook-a-Duck", "Coconut Shy"] {
     expect not tab.overflows_horizontally(css(".ledger td", text: text))
   }
@@ -249,7 +249,7 @@ test "in any window, by mouse or by touch, all that's in the table is whole" wit
     tab.resize(width, height)
     for heading in ["Stall", "Heap", "Ring", "Wins"] {
       tab.click(heading)
-      expect column(tab, 2).size == 12 and column(tab, 2).has("100,000")
+      expect column(tab, :heap).size == 12 and column(tab, :heap).has("100,000")
       expect not tab.overflows_horizontally(css(".ledger *:not(.sr-only), aside, html"))
     }
   }

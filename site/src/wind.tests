@@ -2,17 +2,14 @@
 import test_tabs { BrowserTab, css, role, wait }
 import ./fair { Fair }
 import ./stalls
-import ./testing/controls { draw_farm, next_result, pause_at, point_sign }
+import ./testing/controls { draw_farm_as_coconut_shy, next_result, pause_at, point_sign }
 import ./testing/opening { open_address, open_fair, open_paused }
 import ./testing/pixels { color_by_post, light_on_cord, look }
 import ./testing/readings {
-  column, figures, is_due, ribbons_left, sign_between, signs_shown, standing,
+  column, entry, figures, is_due, out_of_place, ribbons_left, sign_between, signs_shown, standing,
+  wind_is,
 }
 import ./village { Sign }
-
-fn wind_is(tab: BrowserTab, percent: Int) -> Bool {
-  tab.texts(css(".wind span")) == ["The wind takes {percent}%"]
-}
 
 test "the keys take the wind down to 1% and up to 100%, a percent at a press, and no further"
     with test_tabs {
@@ -53,23 +50,16 @@ test "a mouse or a finger drags the wind to either end" with test_tabs {
   }
 }
 
-fn farm_as_coconut_shy(wind: Str) -> BrowserTab {
-  tab = open_fair()
-  draw_farm(tab)
-  tab.click("Play as Coconut Shy")
-  tab.type("Wind", wind)
-  tab
-}
-
 test "in a gale, three signs from quiet stalls beat a circle" with test_tabs {
   set_time_limit(6m)
-  tab = farm_as_coconut_shy("75")
+  tab = open_fair()
+  draw_farm_as_coconut_shy(tab, wind: 75)
   expect standing(tab) == ["Coconut Shy", "2nd", "Due 12,209 tickets in the long run"]
-  expect column(tab, 1)[0] == "Tombola" and figures(tab, 3)[0] == 12_403
+  expect column(tab, :stall)[0] == "Tombola" and figures(tab, :ring)[0] == 12_403
 
   tab.type("Wind", "80")
   expect standing(tab) == ["Coconut Shy", "1st", "Due 11,636 tickets in the long run"]
-  expect column(tab, 1)[1] == "Tombola" and figures(tab, 3)[1] == 11_437
+  expect column(tab, :stall)[1] == "Tombola" and figures(tab, :ring)[1] == 11_437
 }
 
 const no_sign_matters = "The wind takes every ticket, so no sign matters."
@@ -77,11 +67,12 @@ const no_sign_matters = "The wind takes every ticket, so no sign matters."
 test "at 100% the farm's stalls all tie, only the wind feeds them, and the bunting stays"
     with test_tabs {
   set_time_limit(6m)
-  tab = farm_as_coconut_shy("99")
+  tab = open_fair()
+  draw_farm_as_coconut_shy(tab, wind: 99)
   expect tab.has_text(css(".sources"), "from Ices")
 
   tab.type("Wind", "100")
-  expect figures(tab, 3) == List.filled(4, 8334) + List.filled(8, 8333)
+  expect figures(tab, :ring) == List.filled(4, 8334) + List.filled(8, 8333)
   expect standing(tab) == ["Coconut Shy", "joint 1st", "Due 8,333 tickets in the long run"]
   expect tab.texts(css(".sources")) == ["8,333 from the wind"]
   look(tab)
@@ -136,8 +127,7 @@ test "at 100% no rival moves and no stream runs, but the bell and the warden go 
   pause_at(tab, 10)
   expect signs_shown(tab) == signs and count_streams(tab) == 0
   expect tab.texts(css(".news li")) == ["The rivals are eyeing the signposts."]
-  out_of_place = tab.texts(css(".out-of-place"))[0].strip_suffix(" out of place")?.to_int()
-  expect out_of_place is some(count) and count < 1000
+  expect out_of_place(tab) < 1000
 
   expect next_result(tab) is [result] and result.ends_with(" wins the raffle")
   wait(6s)
@@ -147,17 +137,18 @@ test "at 100% no rival moves and no stream runs, but the bell and the warden go 
 
 test "in a near calm, each stall down a chain has more than the one before" with test_tabs {
   set_time_limit(6m)
-  tab = farm_as_coconut_shy("100")
+  tab = open_fair()
+  draw_farm_as_coconut_shy(tab, wind: 100)
   point_sign(tab, "Tombola and Fiddlers", "No sign")
   tab.type("Wind", "1")
-  expect column(tab, 1)[..4] == ["Fiddlers", "Hot Pies", "Tombola", "Coconut Shy"]
-  expect figures(tab, 3) == [23_045, 19_866, 16_654, 13_411] + List.filled(8, 3378)
+  expect column(tab, :stall)[..4] == ["Fiddlers", "Hot Pies", "Tombola", "Coconut Shy"]
+  expect figures(tab, :ring) == [23_045, 19_866, 16_654, 13_411] + List.filled(8, 3378)
   expect tab.texts(css(".place")) == ["4th"]
 }
 
 // The table is sorted by its rings, so its order may change.
 fn heaps_by_name(tab: BrowserTab) -> List<(Text, Int)> {
-  (names, heaps) = (column(tab, 1), figures(tab, 2))
+  (names, heaps) = (column(tab, :stall), figures(tab, :heap))
   List.filled_by(12, row => (names[row], heaps[row])).sorted()
 }
 
@@ -169,22 +160,23 @@ test "going to both ends and back alters no sign, ribbon, entry or heap" with te
   for has_entered in [false, true] {
     if has_entered { pause_at(tab, 25) }
     wait(250ms)
-    before = (signs_shown(tab), heaps_by_name(tab), standing(tab), tab.texts(css(".entry")))
+    before = (signs_shown(tab), heaps_by_name(tab), standing(tab), entry(tab))
     for wind in ["100", "1", "15"] {
       tab.type("Wind", wind)
       wait(250ms)
     }
 
-    expect (signs_shown(tab), heaps_by_name(tab), standing(tab), tab.texts(css(".entry"))) == before
+    expect (signs_shown(tab), heaps_by_name(tab), standing(tab), entry(tab)) == before
     expect ribbons_left(tab) == "4 ribbons left"
-    expect (tab.texts(css(".entry")) == ["Your entry is Cider Press"]) == has_entered
+    expect (entry(tab) == ["Your entry is Cider Press"]) == has_entered
   }
 }
 
 test "a fair that's drawn at either end opens from its link" with test_tabs {
   set_time_limit(12m)
   for wind in [1, 100] {
-    author = farm_as_coconut_shy("{wind}")
+    author = open_fair()
+    draw_farm_as_coconut_shy(author, wind: wind)
     drawn = standing(author)
     author.click("Open the fair")
     visitor = open_address(author.address())
@@ -222,7 +214,7 @@ test "the table keeps the order that was chosen for it as the wind changes" with
   tab.click("Stall")
   for wind in ["100", "1"] {
     tab.type("Wind", wind)
-    expect column(tab, 1)[..3] == ["Candyfloss", "Cider Press", "Coconut Shy"]
+    expect column(tab, :stall)[..3] == ["Candyfloss", "Cider Press", "Coconut Shy"]
   }
 }
 

@@ -4,11 +4,9 @@ import ./stalls
 import ./testing/controls { Device, pointers }
 import ./testing/opening { open_paused, windows }
 import ./testing/pixels { pixels_per_unit }
-import ./testing/readings { ribbons_left }
+import ./testing/readings { playing, ribbons_left }
 import ./words
 import ./village
-
-fn playing(tab: BrowserTab) -> List<Text> { tab.texts(css(".yours h2")) }
 
 // A step scrolls to its target and presses the middle, and fails if something else is there.
 fn press_every_post_and_name(tab: BrowserTab, pointer: Device) {

@@ -75,13 +75,19 @@ pub fn next_result(tab: BrowserTab) -> List<Text> {
   tab.texts(css(".bell b"))
 }
 
-pub fn draw_farm(tab: BrowserTab) {
+pub fn draw_farm(tab: BrowserTab, wind: Int = 20) {
   tab.click("Draw")
   tab.click("Clear signs")
-  tab.type("Wind", "20")
+  tab.type("Wind", "{wind}")
   for (from, to) in helpers.farm_signs {
     (id, way) = helpers.post_for(from, to)
     tab.click(words.post(id))
     tab.click(css("[role=menuitemradio]", showing: words.way(id, way)))
   }
+}
+
+// Leaves the drawing on the board.
+pub fn draw_farm_as_coconut_shy(tab: BrowserTab, wind: Int = 20) {
+  draw_farm(tab, wind: wind)
+  tab.click("Play as Coconut Shy")
 }

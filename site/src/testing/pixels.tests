@@ -60,3 +60,29 @@ pub fn shows_sign(tab: BrowserTab, from: Stall, to: Stall) -> Bool {
 pub fn light_on_cord(tab: BrowserTab) -> Int {
   [-12.0, -11.0, -10.0, -9.0, -8.0].map(x => brightness(color_on_green(tab, x, 38.0))).max() else 0
 }
+
+// Where a tent stands on the green.
+pub data Tent { x: F64, y: F64 }
+
+// These two are at the village's edges, with only grass beyond them.
+pub const cider_press = Tent { x: 57.0, y: -11.0 }
+pub const puppets = Tent { x: -39.0, y: 17.0 }
+
+// Looks on the side of a tent that faces out of the village. The angles span one dash and one gap.
+fn is_dashed_at(tab: BrowserTab, tent: Tent, radius: F64) -> Bool {
+  outward = if tent.x < 0.0 { -1.0 } else { 1.0 }
+  [-0.12, -0.06, 0.0, 0.06].any(angle => {
+    (across, down) = (radius * angle.cos() * outward, radius * angle.sin())
+    color = color_on_green(tab, tent.x + across, tent.y + down)
+    is_gold(color) and color.g > 200
+  })
+}
+
+pub fn has_dashed_ring(tab: BrowserTab, tent: Tent, tickets: Int) -> Bool {
+  is_dashed_at(tab, tent, F64(layout.radius_for(tickets)))
+}
+
+// This covers rings of up to 35,000 tickets. Every stall has a dashed ring, or else none does.
+pub fn has_any_dashed_ring(tab: BrowserTab) -> Bool {
+  List.filled_by(36, k => 5.0 + F64(k) / 4.0).any(radius => is_dashed_at(tab, puppets, radius))
+}

@@ -3,6 +3,8 @@ import test_tabs { BrowserTab, css, role }
 import ../village
 import ../words
 
+pub fn playing(tab: BrowserTab) -> List<Text> { tab.texts(css(".yours h2")) }
+
 // The player's stall, its place and what it's due.
 pub fn standing(tab: BrowserTab) -> List<Text> { tab.texts(css(".yours h2, .place, .due")) }
 
@@ -11,6 +13,12 @@ pub fn is_due(tab: BrowserTab, tickets: Str) -> Bool {
 }
 
 pub fn ribbons_left(tab: BrowserTab) -> Text? { tab.attribute(css(".ribbons"), "aria-label") }
+
+pub fn wind_is(tab: BrowserTab, percent: Int) -> Bool {
+  tab.texts(css(".wind span")) == ["The wind takes {percent}%"]
+}
+
+pub fn entry(tab: BrowserTab) -> List<Text> { tab.texts(css(".entry")) }
 
 // The clock is away while a win is celebrated.
 pub fn seconds_on_clock(tab: BrowserTab) -> Int? {
@@ -41,10 +49,32 @@ pub const farm_as_shown: List<Text> = [
   "Ices → Coconut Shy", "Toffee Apples → Coconut Shy", "Tombola → Hot Pies",
 ]
 
-pub fn column(tab: BrowserTab, number: Int) -> List<Text> {
-  tab.texts(css(".ledger tbody td:nth-child({number})"))
+// The table's columns, from left to right.
+pub type Column = stall | heap | ring | wins
+
+fn cells(tab: BrowserTab, rows: Str, which: Column) -> List<Text> {
+  tab.texts(css(".ledger tbody {rows} td:nth-child({Int(which) + 1})"))
 }
 
-pub fn figures(tab: BrowserTab, number: Int) -> List<Int> {
-  column(tab, number).map(text => text.replace(",", "").to_int() else panic("not a number"))
+pub fn column(tab: BrowserTab, which: Column) -> List<Text> { cells(tab, "tr", which) }
+
+// What the player's row has in a column.
+pub fn own_cell(tab: BrowserTab, which: Column) -> List<Text> { cells(tab, "tr:has(.mine)", which) }
+
+fn number_in(text: Str) -> Int { text.replace(",", "").to_int() else panic("not a number") }
+
+pub fn figures(tab: BrowserTab, which: Column) -> List<Int> {
+  column(tab, which).map(text => number_in(text))
+}
+
+pub fn figure_of(tab: BrowserTab, name: Str, which: Column) -> Int {
+  figures(tab, which)[column(tab, :stall).find(name) else panic("it isn't in the table")]
+}
+
+// The wins of each stall that has any.
+pub fn wins_shown(tab: BrowserTab) -> List<Text> { column(tab, :wins).filter(wins => wins != "") }
+
+pub fn out_of_place(tab: BrowserTab) -> Int {
+  line = tab.texts(css(".out-of-place"))[0]
+  number_in(line.strip_suffix(" out of place") else panic("the line says something else"))
 }
