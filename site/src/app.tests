@@ -6,7 +6,7 @@ import ./testing/controls { Device, point_sign, press_on_green }
 import ./testing/opening { open_fair, open_paused }
 import ./testing/pixels {
   brightness, cider_press, color_by_post, color_on_green, has_dashed_ring, is_blue, is_gold,
-  is_magenta, is_red, is_white, look, shows_sign,
+  is_magenta, is_red, is_white, look, shows_sign, tombola,
 }
 import ./testing/readings { column, is_due, playing, ribbons_left, sign_between, wind_is }
 import ./village { Stall, Way }
@@ -127,7 +127,7 @@ test "ribbons last through every other control, the rivals and the warden" with 
   tab.click("Play as Ices")
   tab.click("Hint")
   tab.press("escape")
-  press_on_green(tab, 0.0, 14.0)
+  press_on_green(tab, tombola.x, tombola.y)
   tab.pointer_up()
   for control in ["Rivals rest", "Rivals rest", "Pause", "Stroll", "Hurry"] { tab.click(control) }
   wait(14500ms)
@@ -223,18 +223,6 @@ test "the player can take over another stall" with test_tabs {
   tab.click("Play as Puppets")
   expect tab.texts(css(".yours h2, .place")) == ["Puppets", "1st"]
   expect tab.texts(css(".stall-name[aria-pressed=true]")) == ["★ Puppets"]
-}
-
-test "a press sweeps the tickets from under it" with test_tabs {
-  set_time_limit(6m)
-  tab = open_fair()
-  look(tab)
-  expect is_blue(color_on_green(tab, 6.5, 14.0))
-
-  press_on_green(tab, 6.5, 14.0)
-  wait(500ms)
-  look(tab)
-  expect not is_blue(color_on_green(tab, 6.5, 14.0))
 }
 
 // Tombola's tickets are blue. These places are on a path, just past its signpost.

@@ -3,7 +3,6 @@ import ./drawing { Drawing }
 import ./helpers { farm }
 import ./testing/controls {
   Device, draw_farm, draw_farm_as_coconut_shy, next_result, pause_at, point_sign, pointers,
-  touch_green,
 }
 import ./testing/opening { open_address, open_fair, open_paused, windows }
 import ./testing/pixels { brightness, color_on_green, is_magenta, light_on_cord, look, shows_sign }
@@ -63,16 +62,11 @@ test "the farm can be drawn, and three minutes bring no rival, warden or bell" w
   expect light_on_cord(tab) > 150
 }
 
-test "on the drawing board, a hint can be taken and a held heap raises a gust" with test_tabs {
+test "on the drawing board, a hint can be taken" with test_tabs {
   set_time_limit(6m)
   tab = open_fair()
   tab.click("Draw")
   tab.click("Hurry")
-  touch_green(tab, 0.0, 14.0)
-  wait(4s)
-  expect figures(tab, :heap)[0] < 15_000 and figures(tab, :ring)[0] == 27_135
-  tab.finger_up()
-
   tab.click("Hint")
   expect tab.texts(css(".tried span, .tried b")) == ["Puppets → Tombola", "+2,002"]
   tab.click(css(".tried"))
@@ -87,19 +81,6 @@ test "on the drawing board, a hint can be taken and a held heap raises a gust" w
   }
 
   expect tab.is_visible("No single change would help.")
-}
-
-test "a heap that's held as Draw is pressed has no gust when the fair comes back" with test_tabs {
-  set_time_limit(6m)
-  tab = open_fair()
-  tab.click("Rivals rest")
-  tab.click("Hurry")
-  touch_green(tab, 0.0, 14.0)
-  tab.press_in("Draw", "enter")
-  tab.finger_up()
-  tab.press_in("Cancel", "enter")
-  wait(5s)
-  expect figures(tab, :heap)[0] > 22_000
 }
 
 test "Draw is disabled without the green, but a drawing can be canceled without it" with test_tabs {

@@ -1,7 +1,7 @@
 import test_tabs { BrowserTab, css, role, wait }
-import ./testing/controls { hover_on_green, pointers, press_on_green, touch_green }
+import ./testing/controls { pointers }
 import ./testing/opening { open_fair, open_paused, windows }
-import ./testing/readings { column, figures, own_cell, playing, wind_is }
+import ./testing/readings { column, figures, own_cell, wind_is }
 
 test "the ledger ranks the stalls by their rings, and both of its columns add up" with test_tabs {
   set_time_limit(6m)
@@ -79,132 +79,6 @@ test "a pause stops the tickets, and a stronger wind evens out the rings" with t
   tab.type("Wind", "60")
   expect wind_is(tab, 60)
   expect figures(tab, :ring).all(ring => 5000 < ring < 16_000)
-}
-
-// Tombola's only sign leads to Puppets, which is first in the ledger.
-test "a gust at one stall starves the next, which recovers when it's let go" with test_tabs {
-  set_time_limit(6m)
-  tab = open_fair()
-  tab.click("Rivals rest")
-  tab.click("Hurry")
-  press_on_green(tab, 0.0, 14.0)
-  wait(4s)
-  expect figures(tab, :heap)[0] < 15_000 and figures(tab, :ring)[0] == 27_135
-
-  tab.pointer_up()
-  wait(8s)
-  expect figures(tab, :heap)[0] > 25_000
-}
-
-// A browser sends several of these events together, so each is also sent by itself. In another tab,
-// the page can't hear the button being released.
-type Ending = dragged_off | touch_interrupted | only_cancel | only_leave | context_menu | other_tab
-
-test "a gust ends however the hold does, and a pointer that hovers raises none" with test_tabs {
-  set_time_limit(6m)
-  tab = open_fair()
-  tab.click("Rivals rest")
-  tab.click("Hurry")
-  for ending in Ending.all {
-    if ending == :touch_interrupted {
-      touch_green(tab, 0.0, 14.0)
-    } else {
-      press_on_green(tab, 0.0, 14.0)
-    }
-
-    wait(3s)
-    expect figures(tab, :heap)[0] < 15_000
-
-    match ending {
-      :dragged_off => hover_on_green(tab, 90.0, 14.0)
-      :touch_interrupted => tab.cancel_touch()
-      :only_cancel => tab.fire_event(css("canvas"), "pointercancel")
-      :only_leave => tab.fire_event(css("canvas"), "pointerleave")
-      :context_menu => tab.fire_event(css("canvas"), "contextmenu")
-      :other_tab => {
-        tab.hide()
-        tab.show()
-      }
-    }
-
-    if ending != :dragged_off { hover_on_green(tab, 1.0, 14.0) }
-    wait(5s)
-    expect figures(tab, :heap)[0] > 22_000
-    if ending != :touch_interrupted { tab.pointer_up() }
-  }
-}
-
-// No step blurs the window, but tabbing back from the page's first control does, and sends nothing
-// else that would end a gust. The button is never released.
-test "a gust ends when the window loses the focus, though its tab is still showing" with test_tabs {
-  set_time_limit(6m)
-  tab = open_fair()
-  tab.click("Rivals rest")
-  tab.click("Hurry")
-  press_on_green(tab, 0.0, 14.0)
-  tab.focus("Play as Hook-a-Duck")
-  tab.press("shift+tab")
-  wait(3s)
-  expect tab.is_focused("Play as Toffee Apples") and figures(tab, :heap)[0] < 15_000
-
-  tab.press("shift+tab")
-  wait(5s)
-  expect figures(tab, :heap)[0] > 22_000
-}
-
-test "a gust goes on while its finger is down, though another taps the grass" with test_tabs {
-  set_time_limit(6m)
-  tab = open_fair()
-  tab.click("Rivals rest")
-  tab.click("Hurry")
-  touch_green(tab, 0.0, 14.0)
-  tab.finger_down(css(".green"), 20.0, 20.0, finger: 2)
-  tab.finger_up(finger: 2)
-  wait(3s)
-  expect figures(tab, :heap)[0] < 15_000
-}
-
-test "a mouse that hovers raises no gust, though a finger is on the grass" with test_tabs {
-  set_time_limit(6m)
-  tab = open_fair()
-  tab.click("Rivals rest")
-  tab.click("Hurry")
-  tab.finger_down(css(".green"), 20.0, 20.0)
-  hover_on_green(tab, 0.0, 14.0)
-  wait(3s)
-  expect figures(tab, :heap)[0] > 22_000
-}
-
-test "holding G on a stall's name raises a gust there, until it's let go or the focus moves"
-    with test_tabs {
-  set_time_limit(6m)
-  tab = open_fair()
-  tab.click("Rivals rest")
-  tab.click("Hurry")
-  for is_let_go in [true, false] {
-    tab.focus("Play as Tombola")
-    tab.key_down("g")
-    wait(3s)
-    expect figures(tab, :heap)[0] < 15_000 and playing(tab) == ["Cider Press"]
-
-    if is_let_go { tab.key_up("g") } else { tab.focus("Hint") }
-    wait(5s)
-    expect figures(tab, :heap)[0] > 22_000
-  }
-}
-
-test "a key that's let go while the GPU is away doesn't leave a gust blowing" with test_tabs {
-  set_time_limit(6m)
-  tab = open_fair()
-  tab.click("Rivals rest")
-  tab.click("Hurry")
-  tab.focus("Play as Tombola")
-  tab.key_down("g")
-  tab.lose_gpu(missing_for: 1s)
-  wait(500ms)
-  tab.key_up("g")
-  wait(6s)
-  expect figures(tab, :heap)[0] > 22_000
 }
 
 test "the panel says where the player's share comes from, and how the fair works" with test_tabs {

@@ -39,9 +39,9 @@ pub fn press_on_green(tab: BrowserTab, x: F64, y: F64) {
   tab.pointer_down()
 }
 
-pub fn touch_green(tab: BrowserTab, x: F64, y: F64) {
+pub fn touch_green(tab: BrowserTab, x: F64, y: F64, finger: Int = 1) {
   (across, down) = pixel_for(tab, x, y)
-  tab.finger_down(css(".green"), across, down)
+  tab.finger_down(css(".green"), across, down, finger: finger)
 }
 
 pub fn hover_on_green(tab: BrowserTab, x: F64, y: F64) {

@@ -64,6 +64,9 @@ pub fn light_on_cord(tab: BrowserTab) -> Int {
 // Where a tent stands on the green.
 pub data Tent { x: F64, y: F64 }
 
+pub const tombola = Tent { x: 0.0, y: 14.0 }
+pub const fortunes = Tent { x: 37.0, y: -38.0 }
+
 // These two are at the village's edges, with only grass beyond them.
 pub const cider_press = Tent { x: 57.0, y: -11.0 }
 pub const puppets = Tent { x: -39.0, y: 17.0 }
