@@ -8,7 +8,7 @@ import ./testing/pixels {
   brightness, cider_press, color_by_post, color_on_green, has_dashed_ring, is_blue, is_gold,
   is_magenta, is_red, is_white, look, shows_sign, tombola,
 }
-import ./testing/readings { column, is_due, playing, ribbons_left, sign_between, wind_is }
+import ./testing/readings { is_due, playing, ribbons_left, sign_between, wind_is }
 import ./village { Stall, Way }
 import ./words
 
@@ -315,25 +315,6 @@ test "the fair goes on as it was after the browser takes its GPU away" with test
   look(tab)
   expect is_red(color_on_green(tab, -38.0, -31.8)) and shows_sign(tab, 7, 8)
   expect ribbons_left(tab) == "4 ribbons left"
-}
-
-// Changing only the end of an address doesn't load a page again.
-test "a number that's typed into the address of an open fair opens that fair" with test_tabs {
-  set_time_limit(6m)
-  tab = open_fair(number: 6)
-  expect playing(tab) == ["Tombola"]
-
-  tab.visit("/#7")
-  wait(250ms)
-  expect tab.texts(css(".yours h2, .due")) == ["Cider Press", "Due 1,438 tickets in the long run"]
-}
-
-test "a number that's too long for an Int always opens the same fair" with test_tabs {
-  tab = open_blank_tab()
-  tab.visit("/#12345678901234567890")
-  rings = column(tab, :ring)
-  tab.reload()
-  expect rings.size == 12 and column(tab, :ring) == rings
 }
 
 test "without WebGPU, the page says so" with test_tabs {

@@ -230,21 +230,6 @@ test "the warden puts the drawing back around a ribbon, and play doesn't alter t
   expect signs_shown(tab) == farm_as_shown and ribbons_left(tab) == "5 ribbons left"
 }
 
-test "Copy link gives a drawn fair's link, and Back opens the fair that it replaced"
-    with test_tabs {
-  set_time_limit(6m)
-  tab = open_fair()
-  draw_farm_as_coconut_shy(tab)
-  tab.click("Open the fair")
-  tab.click("Copy link")
-  expect tab.copied() is some(link) and link.ends_with("/#{farm(4).link()}")
-
-  tab.back()
-  tab.set_gpu_drawing(false)
-  wait(250ms)
-  expect tab.address() == "/#7" and is_due(tab, "1,438")
-}
-
 test "a fair can be drawn, canceled and opened with the keys alone" with test_tabs {
   set_time_limit(6m)
   tab = open_fair()

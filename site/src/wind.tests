@@ -3,7 +3,7 @@ import test_tabs { BrowserTab, css, role, wait }
 import ./fair { Fair }
 import ./stalls
 import ./testing/controls { draw_farm_as_coconut_shy, next_result, pause_at, point_sign }
-import ./testing/opening { open_address, open_fair, open_paused }
+import ./testing/opening { open_fair, open_paused }
 import ./testing/pixels { color_by_post, light_on_cord, look }
 import ./testing/readings {
   column, entry, figures, is_due, out_of_place, ribbons_left, sign_between, signs_shown, standing,
@@ -169,21 +169,6 @@ test "going to both ends and back alters no sign, ribbon, entry or heap" with te
     expect (signs_shown(tab), heaps_by_name(tab), standing(tab), entry(tab)) == before
     expect ribbons_left(tab) == "4 ribbons left"
     expect (entry(tab) == ["Your entry is Cider Press"]) == has_entered
-  }
-}
-
-test "a fair that's drawn at either end opens from its link" with test_tabs {
-  set_time_limit(12m)
-  for wind in [1, 100] {
-    author = open_fair()
-    draw_farm_as_coconut_shy(author, wind: wind)
-    drawn = standing(author)
-    author.click("Open the fair")
-    visitor = open_address(author.address())
-    expect wind_is(visitor, wind) and standing(visitor) == drawn
-    expect signs_shown(visitor) == signs_shown(author)
-    author.close()
-    visitor.close()
   }
 }
 

@@ -1,10 +1,34 @@
-import test_tabs { BrowserTab, css, open_tab, role, wait }
+import test_tabs { BrowserTab, css, open_blank_tab, open_tab, role, wait }
+import ./copier { Copier }
 import ./helpers { farm }
-import ./testing/controls { point_sign }
+import ./testing/controls { draw_farm_as_coconut_shy, point_sign }
 import ./testing/opening { open_address, open_fair }
-import ./testing/readings { ribbons_left, signs_shown, standing, wind_is }
+import ./testing/readings {
+  column, farm_as_shown, is_due, playing, ribbons_left, signs_shown, standing, wind_is,
+}
 
 const refusal = "That link doesn't open a fair."
+
+// ## Opening a fair by its address
+
+// Changing only the end of an address doesn't load a page again.
+test "a number that's typed into the address of an open fair opens that fair" with test_tabs {
+  set_time_limit(6m)
+  tab = open_fair(number: 6)
+  expect playing(tab) == ["Tombola"]
+
+  tab.visit("/#7")
+  wait(250ms)
+  expect tab.texts(css(".yours h2, .due")) == ["Cider Press", "Due 1,438 tickets in the long run"]
+}
+
+test "a number that's too long for an Int always opens the same fair" with test_tabs {
+  tab = open_blank_tab()
+  tab.visit("/#12345678901234567890")
+  rings = column(tab, :ring)
+  tab.reload()
+  expect rings.size == 12 and column(tab, :ring) == rings
+}
 
 fn is_the_farm_at_its_start(tab: BrowserTab) -> Bool {
   standing(tab) == ["Coconut Shy", "4th", "Due 8,500 tickets in the long run"]
@@ -27,6 +51,43 @@ test "a drawing's link opens its fair from the start, whether it's typed, typed 
     expect is_the_farm_at_its_start(tab) and not tab.is_visible(refusal)
   }
 }
+
+test "a fair that's drawn at either end opens from its link" with test_tabs {
+  set_time_limit(12m)
+  for wind in [1, 100] {
+    author = open_fair()
+    draw_farm_as_coconut_shy(author, wind: wind)
+    drawn = standing(author)
+    author.click("Open the fair")
+    visitor = open_address(author.address())
+    expect wind_is(visitor, wind) and standing(visitor) == drawn
+    expect signs_shown(visitor) == signs_shown(author)
+    author.close()
+    visitor.close()
+  }
+}
+
+// The wind once went only from 5% to 60%, so the last of these is spelled in the newer way.
+test "the farm has the same link as ever, at each end of the old winds and just past them"
+    with test_tabs {
+  set_time_limit(6m)
+  (link, wind, place, due) = each(
+    ("/#mzdznwrvqqbgdb", 5, "4th", "2,655"),
+    ("/#hgrggfnfrwntsz", 60, "2nd", "13,200"),
+    ("/#pbfznwrvqqbgdb", 61, "2nd", "13,171"),
+  )
+  visitor = open_address(link)
+  expect standing(visitor) == ["Coconut Shy", place, "Due {due} tickets in the long run"]
+  expect wind_is(visitor, wind) and signs_shown(visitor) == farm_as_shown
+  visitor.close()
+
+  author = open_fair()
+  draw_farm_as_coconut_shy(author, wind: wind)
+  author.click("Open the fair")
+  expect author.address() == link
+}
+
+// ## Links that are refused
 
 // address.tests tries every miscopy.
 test "an unsound link is refused, and an open fair keeps its ribbon and its clock" with test_tabs {
@@ -52,6 +113,19 @@ test "a fresh page refuses an unsound link, and opens an ordinary fair" with tes
   expect tab.is_visible(refusal) and wind_is(tab, 15)
   expect tab.texts(role(:timer)) == ["1:07"] and ribbons_left(tab) == "5 ribbons left"
 }
+
+test "a link in capitals is refused, and zeros before a number make no difference" with test_tabs {
+  set_time_limit(6m)
+  tab = open_address("/#007")
+  expect playing(tab) == ["Cider Press"] and is_due(tab, "1,438")
+  expect copied_link(tab) == "/#7"
+
+  tab.visit("/#DQXXGGFKVKCRFH")
+  wait(250ms)
+  expect tab.is_visible(refusal) and playing(tab) == ["Cider Press"]
+}
+
+// ## Copy link
 
 // Copies the link, and gives its path and what follows.
 fn copied_link(tab: BrowserTab) -> Text {
@@ -92,6 +166,21 @@ test "in a fair that has no address, Copy link gives a number that opens it as i
 
   other = open_address(link)
   expect (signs_shown(other), standing(other)) == began
+}
+
+test "Copy link gives a drawn fair's link, and Back opens the fair that it replaced"
+    with test_tabs {
+  set_time_limit(6m)
+  tab = open_fair()
+  draw_farm_as_coconut_shy(tab)
+  tab.click("Open the fair")
+  tab.click("Copy link")
+  expect tab.copied() is some(link) and link.ends_with("/#{farm(4).link()}")
+
+  tab.back()
+  tab.set_gpu_drawing(false)
+  wait(250ms)
+  expect tab.address() == "/#7" and is_due(tab, "1,438")
 }
 
 type RefusingCopier {}
