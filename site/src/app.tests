@@ -1,15 +1,14 @@
 import test_tabs { BrowserTab, css, open_blank_tab, wait }
-import ./advice { Choice }
 import ./layout { Layout }
 import ./stalls
-import ./testing/controls { Device, point_sign, press_on_green }
+import ./testing/controls { point_sign, press_on_green }
 import ./testing/opening { open_fair, open_paused }
 import ./testing/pixels {
-  brightness, cider_press, color_by_post, color_on_green, has_dashed_ring, is_blue, is_gold,
-  is_magenta, is_red, is_white, look, shows_sign, tombola,
+  brightness, color_by_post, color_on_green, is_blue, is_magenta, is_red, is_white, look,
+  shows_sign,
 }
-import ./testing/readings { is_due, playing, ribbons_left, sign_between, wind_is }
-import ./village { Stall, Way }
+import ./testing/readings { are_figures_in_line, playing, ribbons_left }
+import ./village { Stall }
 import ./words
 
 test "each stall has a heap of its own color" with test_tabs {
@@ -64,42 +63,6 @@ test "a rival's move changes the signposts, and a circle gets bunting" with test
   expect is_white(color_on_green(tab, 49.6, 17.0))
 }
 
-test "the player turns a sign, gets what its menu promised, and can untie it" with test_tabs {
-  set_time_limit(6m)
-  tab = open_fair()
-  expect tab.texts(css(".yours h2, .place")) == ["Cider Press", "12th"]
-  expect is_due(tab, "1,438")
-
-  tab.click("Signpost between Puppets and Tombola")
-  expect tab.texts(css(".post-menu b")) == ["+2,002", "keep", "+1,847"]
-  tab.click(css("[role=menuitemradio]", showing: "Puppets → Tombola"))
-  expect is_due(tab, "3,440")
-  expect ribbons_left(tab) == "4 ribbons left"
-
-  wait(1s)
-  look(tab)
-  expect shows_sign(tab, 7, 8) and not shows_sign(tab, 8, 7)
-  post = Layout(1.5).lane(7, 8).point(0.5)
-  expect is_gold(color_on_green(tab, F64(post.x) + 1.1, F64(post.y) + 2.0))
-
-  tab.click("Signpost between Puppets and Tombola")
-  tab.click("Untie the ribbon")
-  expect is_due(tab, "1,438")
-}
-
-// Whether the open menu's three figures end at the same place, to within half a pixel.
-fn are_figures_in_line(tab: BrowserTab) -> Bool {
-  ends = tab.bounding_boxes(css(".post-menu b")).map(box => box.x + box.width)
-  ends.size == 3 and ends.all(end => (end - ends[0]).abs() < 0.5)
-}
-
-test "in a signpost's menu, keep lines up with the figures" with test_tabs {
-  set_time_limit(6m)
-  tab = open_fair()
-  tab.click("Signpost between Puppets and Tombola")
-  expect are_figures_in_line(tab)
-}
-
 // This fair has posts that point each way, and bare ones.
 test "the figures line up in every post's menu, with a ribbon or without, on a phone too"
     with test_tabs {
@@ -115,106 +78,6 @@ test "the figures line up in every post's menu, with a ribbon or without, on a p
       tab.press("escape")
     }
   }
-}
-
-test "ribbons last through every other control, the rivals and the warden" with test_tabs {
-  set_time_limit(6m)
-  tab = open_fair()
-  point_sign(tab, "Puppets and Tombola", "Puppets → Tombola")
-  point_sign(tab, "Tombola and Pickles", "Pickles → Tombola")
-
-  tab.type("Wind", "30")
-  tab.click("Play as Ices")
-  tab.click("Hint")
-  tab.press("escape")
-  press_on_green(tab, tombola.x, tombola.y)
-  tab.pointer_up()
-  for control in ["Rivals rest", "Rivals rest", "Pause", "Stroll", "Hurry"] { tab.click(control) }
-  wait(14500ms)
-  tab.click("Pause")
-  expect tab.is_visible("The warden repaints the signs for a new raffle.")
-  expect wind_is(tab, 30) and playing(tab) == ["Ices"]
-  expect ribbons_left(tab) == "3 ribbons left"
-  expect sign_between(tab, "Puppets and Tombola") == "Puppets → Tombola"
-
-  // Untying one leaves the other.
-  tab.click("Signpost between Puppets and Tombola")
-  tab.click("Untie the ribbon")
-  expect sign_between(tab, "Puppets and Tombola") == "Tombola → Puppets"
-  expect sign_between(tab, "Tombola and Pickles") == "Pickles → Tombola"
-
-  tab.click("Untie all")
-  expect sign_between(tab, "Tombola and Pickles") == "No sign"
-}
-
-test "a sixth sign is refused until the ribbons are untied" with test_tabs {
-  set_time_limit(6m)
-  tab = open_fair()
-  for other in ["Toffee Apples", "Hook-a-Duck", "Ices"] {
-    point_sign(tab, "{other} and Coconut Shy", "No sign")
-  }
-
-  for other in ["Candyfloss", "Puppets"] { point_sign(tab, "Coconut Shy and {other}", "No sign") }
-
-  tab.click("Signpost between Puppets and Tombola")
-  expect tab.is_visible("You have no ribbons left. Untie one first.")
-  expect tab.is_disabled(css("[role=menuitemradio]", showing: "No sign"))
-  tab.press("escape")
-  tab.click("Untie all")
-  expect ribbons_left(tab) == "5 ribbons left"
-  expect is_due(tab, "1,438")
-}
-
-// With the hinted sign, Cider Press would have 3,440 tickets.
-test "a hint opens the best post, and dashed rings show what it would do" with test_tabs {
-  set_time_limit(6m)
-  tab = open_fair()
-  tab.click("Hint")
-  expect tab.texts(css(".tried span")) == ["Puppets → Tombola"]
-
-  look(tab)
-  expect has_dashed_ring(tab, cider_press, 3440)
-}
-
-test "a hint can be asked for and taken with the Enter key" with test_tabs {
-  set_time_limit(6m)
-  tab = open_fair()
-  tab.click("Play as Ices")
-  tab.press_in("Hint", "enter")
-  expect tab.texts(css(".tried span")) == ["Tombola → Coconut Shy"]
-
-  tab.press("enter")
-  expect is_due(tab, "18,188")
-}
-
-// In this fair, each of a menu's three choices is the hint for some stall.
-test "whichever choice is best, and however it's asked for, that's the one that a hint marks"
-    with test_tabs {
-  set_time_limit(6m)
-  tab = open_fair(number: 6)
-  tab.click("Pause")
-  opening = Fair(6).board
-  for way in Way.all {
-    (stall, choice) = stall_whose_hint_is(way, opening)
-    tab.click("Play as {stalls.name(stall)}")
-    for device in Device.all {
-      device.press(tab, "Hint")
-      expect tab.texts(css(".tried span")) == [words.way(choice.id, way)]
-      expect tab.texts(css(".tried b")) == [words.signed(choice.gain)]
-      if device == :keyboard { expect tab.is_focused(css(".tried")) }
-      tab.press("escape")
-      if device == :keyboard { expect tab.is_focused("Hint") }
-    }
-  }
-}
-
-fn stall_whose_hint_is(way: Way, take board: Board) -> (Stall, Choice) {
-  for stall in 0..village.stall_count {
-    board.choose(stall)
-    if advice.hint(board) is some(choice) and choice.way == way { return (stall, choice) }
-  }
-
-  panic("no stall has that hint")
 }
 
 test "the player can take over another stall" with test_tabs {

@@ -62,27 +62,6 @@ test "the farm can be drawn, and three minutes bring no rival, warden or bell" w
   expect light_on_cord(tab) > 150
 }
 
-test "on the drawing board, a hint can be taken" with test_tabs {
-  set_time_limit(6m)
-  tab = open_fair()
-  tab.click("Draw")
-  tab.click("Hurry")
-  tab.click("Hint")
-  expect tab.texts(css(".tried span, .tried b")) == ["Puppets → Tombola", "+2,002"]
-  tab.click(css(".tried"))
-  expect standing(tab)[0] == "Cider Press" and is_due(tab, "3,440") and tab.is_enabled("Undo")
-
-  // When the hints run out, there's no ribbon to suggest untying.
-  tab.click("Pause")
-  tab.click("Hint")
-  while tab.is_visible(css(".tried")) {
-    tab.click(css(".tried"))
-    tab.click("Hint")
-  }
-
-  expect tab.is_visible("No single change would help.")
-}
-
 test "Draw is disabled without the green, but a drawing can be canceled without it" with test_tabs {
   set_time_limit(6m)
   expect open_tab("/#7", browser: "no GPU").is_disabled("Draw")

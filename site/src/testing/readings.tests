@@ -78,3 +78,9 @@ pub fn out_of_place(tab: BrowserTab) -> Int {
   line = tab.texts(css(".out-of-place"))[0]
   number_in(line.strip_suffix(" out of place") else panic("the line says something else"))
 }
+
+// Whether the open menu's three figures end at the same place, to within half a pixel.
+pub fn are_figures_in_line(tab: BrowserTab) -> Bool {
+  ends = tab.bounding_boxes(css(".post-menu b")).map(box => box.x + box.width)
+  ends.size == 3 and ends.all(end => (end - ends[0]).abs() < 0.5)
+}

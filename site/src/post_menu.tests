@@ -1,10 +1,109 @@
-import test_tabs { BrowserTab, css }
-import ./testing/controls { point_sign }
-import ./testing/opening { open_paused }
-import ./testing/pixels { cider_press, has_any_dashed_ring, has_dashed_ring, look, puppets }
-import ./testing/readings { figure_of, is_due }
+import test_tabs { BrowserTab, css, wait }
+import ./layout { Layout }
+import ./testing/controls { point_sign, press_on_green }
+import ./testing/opening { open_fair, open_paused }
+import ./testing/pixels {
+  cider_press, color_on_green, has_any_dashed_ring, has_dashed_ring, is_gold, look, puppets,
+  shows_sign, tombola,
+}
+import ./testing/readings {
+  are_figures_in_line, figure_of, is_due, playing, ribbons_left, sign_between, wind_is,
+}
+import ./words
 
 const no_sign_row = "[role=menuitemradio]:nth-of-type(3)"
+
+test "the player turns a sign, gets what its menu promised, and can untie it" with test_tabs {
+  set_time_limit(6m)
+  tab = open_fair()
+  expect tab.texts(css(".yours h2, .place")) == ["Cider Press", "12th"]
+  expect is_due(tab, "1,438")
+
+  tab.click("Signpost between Puppets and Tombola")
+  expect tab.texts(css(".post-menu b")) == ["+2,002", "keep", "+1,847"]
+  tab.click(css("[role=menuitemradio]", showing: "Puppets → Tombola"))
+  expect is_due(tab, "3,440")
+  expect ribbons_left(tab) == "4 ribbons left"
+
+  wait(1s)
+  look(tab)
+  expect shows_sign(tab, 7, 8) and not shows_sign(tab, 8, 7)
+  post = Layout(1.5).lane(7, 8).point(0.5)
+  expect is_gold(color_on_green(tab, F64(post.x) + 1.1, F64(post.y) + 2.0))
+
+  tab.click("Signpost between Puppets and Tombola")
+  tab.click("Untie the ribbon")
+  expect is_due(tab, "1,438")
+}
+
+test "in a signpost's menu, keep lines up with the figures" with test_tabs {
+  set_time_limit(6m)
+  tab = open_fair()
+  tab.click("Signpost between Puppets and Tombola")
+  expect are_figures_in_line(tab)
+}
+
+test "an open menu follows the sign when a rival moves it" with test_tabs {
+  set_time_limit(6m)
+  tab = open_fair()
+  tab.click("Signpost between Puppets and Tombola")
+  expect tab.texts(css(".post-menu b")) == ["+2,002", "keep", "+1,847"]
+
+  wait(7s)
+  expect tab.texts(css(".post-menu b")) == ["+0", "+0", "keep"]
+}
+
+// ## Ribbons
+
+test "ribbons last through every other control, the rivals and the warden" with test_tabs {
+  set_time_limit(6m)
+  tab = open_fair()
+  point_sign(tab, "Puppets and Tombola", "Puppets → Tombola")
+  point_sign(tab, "Tombola and Pickles", "Pickles → Tombola")
+
+  tab.type("Wind", "30")
+  tab.click("Play as Ices")
+  tab.click("Hint")
+  tab.press("escape")
+  press_on_green(tab, tombola.x, tombola.y)
+  tab.pointer_up()
+  for control in ["Rivals rest", "Rivals rest", "Pause", "Stroll", "Hurry"] { tab.click(control) }
+  wait(14500ms)
+  tab.click("Pause")
+  expect tab.is_visible("The warden repaints the signs for a new raffle.")
+  expect wind_is(tab, 30) and playing(tab) == ["Ices"]
+  expect ribbons_left(tab) == "3 ribbons left"
+  expect sign_between(tab, "Puppets and Tombola") == "Puppets → Tombola"
+
+  // Untying one leaves the other.
+  tab.click("Signpost between Puppets and Tombola")
+  tab.click("Untie the ribbon")
+  expect sign_between(tab, "Puppets and Tombola") == "Tombola → Puppets"
+  expect sign_between(tab, "Tombola and Pickles") == "Pickles → Tombola"
+
+  tab.click("Untie all")
+  expect sign_between(tab, "Tombola and Pickles") == "No sign"
+}
+
+test "a sixth sign is refused until the ribbons are untied" with test_tabs {
+  set_time_limit(6m)
+  tab = open_fair()
+  for other in ["Toffee Apples", "Hook-a-Duck", "Ices"] {
+    point_sign(tab, "{other} and Coconut Shy", "No sign")
+  }
+
+  for other in ["Candyfloss", "Puppets"] { point_sign(tab, "Coconut Shy and {other}", "No sign") }
+
+  tab.click("Signpost between Puppets and Tombola")
+  expect tab.is_visible("You have no ribbons left. Untie one first.")
+  expect tab.is_disabled(css("[role=menuitemradio]", showing: "No sign"))
+  tab.press("escape")
+  tab.click("Untie all")
+  expect ribbons_left(tab) == "5 ribbons left"
+  expect is_due(tab, "1,438")
+}
+
+// ## The row that's marked, and its dashed rings
 
 test "on Untie the ribbon, the dashed rings show what untying would do" with test_tabs {
   set_time_limit(6m)
