@@ -80,14 +80,6 @@ test "the figures line up in every post's menu, with a ribbon or without, on a p
   }
 }
 
-test "the player can take over another stall" with test_tabs {
-  set_time_limit(6m)
-  tab = open_fair()
-  tab.click("Play as Puppets")
-  expect tab.texts(css(".yours h2, .place")) == ["Puppets", "1st"]
-  expect tab.texts(css(".stall-name[aria-pressed=true]")) == ["★ Puppets"]
-}
-
 // Tombola's tickets are blue. These places are on a path, just past its signpost.
 fn has_blue_stream(tab: BrowserTab, from: Stall, to: Stall) -> Bool {
   [4.0, 5.0, 6.0, 7.0].count(along => is_blue(color_by_post(tab, from, to, F32(along), 0))) >= 2

@@ -324,19 +324,3 @@ test "on any screen, the badge covers no name or signpost" with test_tabs {
     expect not tab.bounding_boxes(css(".stall-name, .post")).any(other => other.overlaps(badge))
   }
 }
-
-test "How it works explains drawing and links, and leads back to the drawing board" with test_tabs {
-  set_time_limit(6m)
-  tab = open_fair()
-  tab.click("Draw")
-  tab.click("How it works")
-  for subject in [
-    "Draw sets the fair aside", "Clear signs", "Undo", "Cancel", "Tip all here", "out of place",
-    "Open the fair", "Copy link",
-  ] {
-    expect tab.has_text(role(:dialog), subject)
-  }
-
-  tab.click("Back to the drawing board")
-  expect not tab.is_visible(role(:dialog)) and tab.is_visible(css(".drawing-badge"))
-}

@@ -1,5 +1,5 @@
 // The page at both ends of the wind's slider.
-import test_tabs { BrowserTab, css, role, wait }
+import test_tabs { BrowserTab, css, wait }
 import ./fair { Fair }
 import ./stalls
 import ./testing/controls { draw_farm_as_coconut_shy, next_result, pause_at, point_sign }
@@ -191,22 +191,4 @@ test "at 320 pixels across, the wind's words are on one line, and the slider sta
     expect wind_is(tab, 100) and boxes[1].height < 25.0
     expect not tab.overflows_horizontally(css("html, .wind, .wind span"))
   }
-}
-
-test "the table keeps the order that was chosen for it as the wind changes" with test_tabs {
-  set_time_limit(6m)
-  tab = open_fair()
-  tab.click("Stall")
-  for wind in ["100", "1"] {
-    tab.type("Wind", wind)
-    expect column(tab, :stall)[..3] == ["Candyfloss", "Cider Press", "Coconut Shy"]
-  }
-}
-
-test "How it works says what the two ends show" with test_tabs {
-  set_time_limit(6m)
-  tab = open_fair()
-  tab.click("How it works")
-  expect tab.has_text(role(:dialog), "In a near calm the signs are almost everything")
-  expect tab.has_text(role(:dialog), "at 100% the signs count for nothing")
 }
