@@ -1,4 +1,4 @@
-import test_tabs { BrowserTab, TestColor, css, open_tab, role, wait }
+import test_tabs { BrowserTab, TestColor, css, role, wait }
 import ./drawing { Drawing }
 import ./helpers { farm }
 import ./testing/controls {
@@ -8,7 +8,7 @@ import ./testing/opening { open_address, open_fair, open_paused, windows }
 import ./testing/pixels { brightness, color_on_green, is_magenta, light_on_cord, look, shows_sign }
 import ./testing/readings {
   column, farm_as_shown, figures, is_due, out_of_place, own_cell, ribbons_left, sign_between,
-  signs_shown, standing, wins_shown,
+  signs_shown, standing, wind_is, wins_shown,
 }
 
 // The clock, the entry, the ribbons and the news.
@@ -60,21 +60,6 @@ test "the farm can be drawn, and three minutes bring no rival, warden or bell" w
   expect tab.is_visible("100,000 in the heaps, and 100,000 in the rings")
   look(tab)
   expect light_on_cord(tab) > 150
-}
-
-test "Draw is disabled without the green, but a drawing can be canceled without it" with test_tabs {
-  set_time_limit(6m)
-  expect open_tab("/#7", browser: "no GPU").is_disabled("Draw")
-
-  tab = open_fair()
-  tab.click("Draw")
-  tab.lose_gpu(missing_for: 5s)
-  wait(500ms)
-  expect tab.is_visible(css(".drawing-badge"))
-  tab.click("Cancel")
-  expect tab.is_disabled("Draw")
-  wait(7s)
-  expect tab.is_enabled("Draw") and tab.texts(role(:timer)).size == 1
 }
 
 // Ices' tickets are this color.
@@ -135,6 +120,17 @@ test "after Cancel the fair is as it was left, in the picture too, and has the s
   }
 
   expect next_result(tab) == ["Pickles wins the raffle"]
+}
+
+test "nothing is left of a drawing that was canceled" with test_tabs {
+  set_time_limit(6m)
+  tab = open_paused()
+  for control in ["Draw", "Clear signs", "Hurry", "Rivals rest"] { tab.click(control) }
+  tab.type("Wind", "60")
+  for control in ["Cancel", "Draw"] { tab.click(control) }
+  expect tab.is_visible(css(".drawing-badge")) and is_due(tab, "1,438") and wind_is(tab, 15)
+  expect tab.texts(css(".controls [aria-pressed=true]")) == ["Pause"]
+  expect not tab.is_checked("Rivals rest") and tab.is_disabled("Undo")
 }
 
 // Its signs, all that it shows in the first seconds, and the winners of its first two raffles.

@@ -1,10 +1,10 @@
-// The page at both ends of the wind's slider.
+// The wind's slider, and the page at both of its ends.
 import test_tabs { BrowserTab, css, wait }
 import ./fair { Fair }
 import ./stalls
 import ./testing/controls { draw_farm_as_coconut_shy, next_result, pause_at, point_sign }
 import ./testing/opening { open_fair, open_paused }
-import ./testing/pixels { color_by_post, light_on_cord, look }
+import ./testing/pixels { brightness, color_by_post, color_on_green, light_on_cord, look }
 import ./testing/readings {
   column, entry, figures, is_due, out_of_place, ribbons_left, sign_between, signs_shown, standing,
   wind_is,
@@ -92,6 +92,25 @@ test "in a fair at 100%, a sign can be set, and Hint says that none matters" wit
 
   tab.click("Hint")
   expect tab.is_visible(no_sign_matters) and tab.count(css(".toast")) == 1
+}
+
+// Counts the pixels that have a ticket in them, out of sixty on the dark grass between Coconut Shy,
+// Candyfloss and Tombola.
+fn specks_over_grass(tab: BrowserTab) -> Int {
+  colors = List.filled_by(60, k => color_on_green(tab, F64(k % 10) - 5.0, F64(k / 10) - 8.0))
+  colors.count(color => brightness(color) > 90)
+}
+
+test "a strong wind fills the air with tickets" with test_tabs {
+  set_time_limit(6m)
+  tab = open_fair()
+  look(tab)
+  calm = specks_over_grass(tab)
+
+  tab.type("Wind", "60")
+  wait(3s)
+  look(tab)
+  expect specks_over_grass(tab) > calm + 5
 }
 
 // A stream has the color of the stall that it left, along half of the path by the signpost or more.
