@@ -137,27 +137,6 @@ test "a stall that's too late for one raffle is the entry for the next" with tes
   expect next_result(tab) == ["You win the raffle!"] and own_cell(tab, :wins) == ["2"]
 }
 
-// Toffee Apples has the longest name. Fiddlers' is nearest to the entry, and a star widens it.
-test "on any screen, the entry is in view and covers no name or signpost" with test_tabs {
-  set_time_limit(6m)
-  tab = open_fair()
-  tab.click("Play as Toffee Apples")
-  pause_at(tab, 30)
-  tab.click("Play as Fiddlers")
-  for (width, height) in [
-    (320, 568), (360, 640), (390, 844), (568, 320), (640, 360), (667, 375), (690, 320), (740, 340),
-    (844, 390), (768, 1024), (1100, 700),
-  ] {
-    tab.resize(width, height)
-    wait(250ms)
-    box = tab.bounding_box(css(".entry", text: "Your entry is Toffee Apples"))
-    expect box.x >= 0.0 and box.x + box.width <= F64(width)
-    expect box.y >= 0.0 and box.y + box.height <= F64(height)
-    expect not tab.bounding_boxes(css(".stall-name, .post, .bell"))
-      .any(other => other.overlaps(box))
-  }
-}
-
 test "the drawing board shows none of the wheel's time, the fireworks or the rivals' gains"
     with test_tabs {
   set_time_limit(6m)

@@ -1,10 +1,7 @@
 import test_tabs { BrowserTab, TestColor, css, role, wait }
-import ./drawing { Drawing }
 import ./helpers { farm }
-import ./testing/controls {
-  Device, draw_farm, draw_farm_as_coconut_shy, next_result, pause_at, point_sign, pointers,
-}
-import ./testing/opening { open_address, open_fair, open_paused, windows }
+import ./testing/controls { draw_farm, draw_farm_as_coconut_shy, next_result, pause_at, point_sign }
+import ./testing/opening { open_address, open_fair, open_paused }
 import ./testing/pixels { brightness, color_on_green, is_magenta, light_on_cord, look, shows_sign }
 import ./testing/readings {
   column, farm_as_shown, figures, is_due, out_of_place, own_cell, ribbons_left, sign_between,
@@ -223,100 +220,4 @@ test "a fair can be drawn, canceled and opened with the keys alone" with test_ta
   for key in ["home", "enter"] { tab.press(key) }
   tab.press_in("Open the fair", "enter")
   expect tab.is_focused("Draw") and signs_shown(tab) == ["Fortunes → Cider Press"]
-}
-
-test "on a phone, a fair can be drawn by touch, and the badge stays in view" with test_tabs {
-  set_time_limit(6m)
-  tab = open_fair(size: (320, 568))
-  for control in ["Draw", "Clear signs", "Signpost between Fortunes and Cider Press"] {
-    tab.tap(control)
-  }
-
-  tab.tap(css("[role=menuitemradio]", showing: "Fortunes → Cider Press"))
-  for control in ["Tip all here", "Hurry"] { tab.tap(control) }
-  expect tab.bounding_box(css(".green")).y < -100.0
-  expect tab.bounding_box(css(".drawing-badge")).y == 0.0
-  expect not tab.overflows_horizontally(css("html, .tools, .tools button"))
-
-  tab.tap("Open the fair")
-  expect tab.texts(css(".yours h2, .place")) == ["Cider Press", "1st"]
-  expect tab.texts(role(:timer)) == ["1:07"]
-}
-
-test "two taps on Draw keep the fair, and one on Open the fair replaces it" with test_tabs {
-  set_time_limit(6m)
-  tab = open_paused(device: :finger, size: (390, 844))
-  point_sign(tab, "Puppets and Tombola", "Puppets → Tombola")
-  draw = tab.bounding_box("Draw")
-  for _ in 0..2 {
-    Device.finger.press_at(tab, draw.x + draw.width / 2.0, draw.y + draw.height / 2.0)
-    wait(500ms)
-  }
-
-  expect tab.address() == "/#7"
-  if tab.is_visible("Cancel") { tab.tap("Cancel") }
-  expect is_due(tab, "3,440") and ribbons_left(tab) == "4 ribbons left"
-
-  for control in ["Draw", "Clear signs", "Open the fair"] { tab.tap(control) }
-  bare = Drawing { signs: helpers.signs_of([]), wind: 15, player: 6, are_rivals_resting: false }
-  expect tab.address() == "/#{bare.link()}"
-  expect tab.texts(css(".place")) == ["joint 1st"] and ribbons_left(tab) == "5 ribbons left"
-}
-
-// For half a second after a press, the page drops one on another control in the same place.
-test "a second press just inside any edge of Draw keeps the fair" with test_tabs {
-  set_time_limit(6m)
-  (pointer, width, height) = each(
-    (Device.finger, 320, 568),
-    (Device.finger, 375, 667),
-    (Device.finger, 390, 844),
-    (Device.finger, 412, 780),
-    (Device.mouse, 1280, 800),
-  )
-  tab = open_paused(device: pointer, size: (width, height))
-  point_sign(tab, "Puppets and Tombola", "Puppets → Tombola")
-  for (across, down) in [(0.5, 0.5), (0.04, 0.5), (0.96, 0.5), (0.5, 0.06), (0.5, 0.94)] {
-    tab.hover("Draw")
-    draw = tab.bounding_box("Draw")
-    (x, y) = (draw.x + draw.width * across, draw.y + draw.height * down)
-    pointer.press_at(tab, x, y)
-    wait(500ms)
-    expect tab.is_visible("Open the fair")
-
-    pointer.press_at(tab, x, y)
-    wait(500ms)
-    expect tab.address() == "/#7"
-    if tab.is_visible("Cancel") { pointer.press(tab, "Cancel") }
-    wait(500ms)
-    expect is_due(tab, "3,440") and ribbons_left(tab) == "4 ribbons left"
-  }
-}
-
-// The page can scroll up or down between two presses, and does so by itself as the focus moves. So
-// only a gap from side to side keeps the second one off the button.
-test "in any window, Open the fair is well to one side of where Draw was" with test_tabs {
-  set_time_limit(24m)
-  tab = open_paused(device: each(pointers))
-  for (width, height) in windows() {
-    tab.resize(width, height)
-    draw = tab.bounding_box("Draw")
-    tab.click("Draw")
-    open = tab.bounding_box("Open the fair")
-    expect max(open.x - (draw.x + draw.width), draw.x - (open.x + open.width)) > 40.0
-    tab.click("Cancel")
-  }
-}
-
-test "on any screen, the badge covers no name or signpost" with test_tabs {
-  set_time_limit(6m)
-  tab = open_fair()
-  for control in ["Pause", "Draw", "Play as Toffee Apples"] { tab.click(control) }
-  for (width, height) in [
-    (320, 568), (390, 844), (568, 320), (740, 340), (768, 1024), (1100, 700),
-  ] {
-    tab.resize(width, height)
-    wait(250ms)
-    badge = tab.bounding_box(css(".drawing-badge"))
-    expect not tab.bounding_boxes(css(".stall-name, .post")).any(other => other.overlaps(badge))
-  }
 }

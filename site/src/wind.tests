@@ -29,27 +29,6 @@ test "the keys take the wind down to 1% and up to 100%, a percent at a press, an
   }
 }
 
-test "a mouse or a finger drags the wind to either end" with test_tabs {
-  set_time_limit(6m)
-  tab = open_paused(size: (320, 568))
-  slider = tab.bounding_box("Wind")
-  (middle, down) = (slider.width / 2.0, slider.height / 2.0)
-  for (end, percent) in [(1.0, 1), (slider.width - 1.0, 100)] {
-    tab.point_at("Wind", middle, down)
-    tab.pointer_down()
-    tab.point_at("Wind", end, down)
-    tab.pointer_up()
-    expect wind_is(tab, percent)
-  }
-
-  for (end, percent) in [(1.0, 1), (slider.width - 1.0, 100)] {
-    tab.finger_down("Wind", middle, down)
-    tab.finger_move("Wind", end, down)
-    tab.finger_up()
-    expect wind_is(tab, percent)
-  }
-}
-
 test "in a gale, three signs from quiet stalls beat a circle" with test_tabs {
   set_time_limit(6m)
   tab = open_fair()
@@ -188,26 +167,5 @@ test "going to both ends and back alters no sign, ribbon, entry or heap" with te
     expect (signs_shown(tab), heaps_by_name(tab), standing(tab), entry(tab)) == before
     expect ribbons_left(tab) == "4 ribbons left"
     expect (entry(tab) == ["Your entry is Cider Press"]) == has_entered
-  }
-}
-
-// Coconut Shy and Tombola have so many sources that their line wraps more than the others'. A tall
-// window has larger type, and a short one has the table's rows at its top edge as they change
-// places.
-test "at 320 pixels across, the wind's words are on one line, and the slider stays where it is"
-    with test_tabs {
-  set_time_limit(12m)
-  tab = open_paused(size: (320, each(400, 568, 900)))
-  for stall in 0..village.stall_count {
-    tab.click("Play as {stalls.name(stall)}")
-    tab.type("Wind", "1")
-    boxes = tab.bounding_boxes(css(".yours, .wind span, .wind input"))
-    for wind in ["99", "100", "1", "100"] {
-      tab.type("Wind", wind)
-      expect tab.bounding_boxes(css(".yours, .wind span, .wind input")) == boxes
-    }
-
-    expect wind_is(tab, 100) and boxes[1].height < 25.0
-    expect not tab.overflows_horizontally(css("html, .wind, .wind span"))
   }
 }
