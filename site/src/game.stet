@@ -6,15 +6,15 @@ import router
 import shading { Vec2, vec2 }
 import widgets/toasts
 import ./address
-import ./advice { Deed }
 import ./breeze { Touch }
 import ./copier { Copier }
 import ./fair { steps_per_second }
 import ./hands { Hand, Hands }
 import ./layout { Layout }
+import ./post_menu
 import ./scene { Scene }
 import ./session { Pace, Session }
-import ./village { Amounts, PathId, Stall, Way, Wind }
+import ./village { PathId, Stall, Way, Wind }
 
 // A hidden tab gets no frames, and the fair waits for it to come back.
 const longest_frame_seconds = 0.25
@@ -48,17 +48,6 @@ pub var counted_heaps = @today.crowd().heaps
 
 // Counts the times that the tickets have been moved other than by a step.
 var ticket_jumps = 0
-
-// The post whose menu is open, and what the player is thinking of doing to it.
-pub var open_post: PathId? = none
-pub var tried: Deed? = none
-
-// If a hint opened that menu, this choice takes the focus. Whichever has the focus is tried.
-pub var hinted_way: Way? = none
-
-live preview = shares_if_tried()
-
-fn shares_if_tried() -> Amounts? { advice.preview(@board, try @open_post, try @tried) }
 
 // A browser doesn't load the page again when only what follows the `#` changes. It sends this event
 // even if the link that's typed is the one that was there, when it sends no "hashchange".
@@ -151,28 +140,12 @@ pub fn set_wind(wind: Wind) { @today.set_wind(wind) }
 
 pub fn rest_rivals(should_rest: Bool) { @today.rest_rivals(should_rest) }
 
-pub fn open(id: PathId) { (@open_post, @tried, @hinted_way) = (id, none, none) }
-
-pub fn close_post() { @open_post = none }
-
-pub fn try_out(deed: Deed) { @tried = deed }
-
 pub fn point(id: PathId, way: Way) { @today.point(id, way) }
 
 pub fn untie(id: PathId) { @today.untie(id) }
 
 pub fn untie_all() {
   for id in @today.board().ribbons.keys() { untie(id) }
-}
-
-pub fn give_hint() {
-  match advice.hint(@board) {
-    some(choice) =>
-      (@open_post, @tried, @hinted_way) = (choice.id, Deed.point(choice.way), choice.way)
-    none if @board.wind == 100 => toasts.show("The wind takes every ticket, so no sign matters.")
-    none if @is_drawing => toasts.show("No single change would help.")
-    none => toasts.show("No single change would help. Try untying a ribbon.")
-  }
 }
 
 // A heap that's being held is let go, or the fair would come back with its gust still blowing.
@@ -254,6 +227,6 @@ task play {
     if jumps_seen != @ticket_jumps { picture.reload_tickets(@today) }
     jumps_seen = @ticket_jumps
     picture.follow(@today, @touch, F32(seconds))
-    picture.draw(canvas, @today, @plan, @preview)
+    picture.draw(canvas, @today, @plan, post_menu.preview)
   }
 }

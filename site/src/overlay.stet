@@ -1,8 +1,7 @@
 // The buttons that lie over the picture: a name under each tent, and a target on each signpost.
 import shading { Vec2, vec2 }
-import widgets/menus
-import ./advice { Choice }
 import ./game
+import ./post_menu { PostMenu }
 import ./stalls
 import ./village { PathId, Stall, path_count, stall_count }
 import ./words
@@ -10,7 +9,7 @@ import ./words
 pub view Overlay() {
   for stall in 0..stall_count { <StallName stall={stall}/> }
   for id in 0..path_count { <PostButton id={id}/> }
-  if game.open_post is some(id) { <PostMenu key={id} id={id}/> }
+  <PostMenu/>
 }
 
 // Puts its children over a place on the green.
@@ -55,62 +54,8 @@ view PostButton(id: PathId) {
       class="post"
       aria-label={words.post(id)}
       aria-haspopup="menu"
-      aria-expanded={game.open_post == id}
-      on.click={game.open(id)}
+      aria-expanded={post_menu.open_post == id}
+      on.click={post_menu.open(id)}
     ></button>
   </Pinned>
-}
-
-view PostMenu(id: PathId) {
-  live choices = advice.choices_at(game.board, id)
-
-  <menus.ContextMenu
-    anchor={:element("#post-{id}")}
-    popup_label={words.post(id)}
-    popup_class="post-menu"
-    on.close={game.close_post()}
-  >
-    <p class="muted">
-      if game.board.can_tie(id) {
-        "Tickets for {stalls.name(game.board.player)}"
-      } else {
-        "You have no ribbons left. Untie one first."
-      }
-    </p>
-    for choice in @choices key choice.way { <ChoiceItem choice={choice}/> }
-    if game.board.ribbons.has(id) { <UntieItem id={id}/> }
-  </menus.ContextMenu>
-}
-
-// A pointer tries a row only by moving or pressing, since a menu can open under one that's at rest.
-view ChoiceItem(choice: Choice) {
-  live is_current = game.board.signs[choice.id] == choice.way
-
-  <menus.RadioItem
-    checked={@is_current}
-    class.tried={game.tried == :point(choice.way)}
-    autofocus={game.hinted_way == choice.way}
-    disabled={not game.board.can_tie(choice.id)}
-    on.click={game.point(choice.id, choice.way)}
-    on.focus={game.try_out(:point(choice.way))}
-    on.pointermove={game.try_out(:point(choice.way))}
-    on.pointerdown={game.try_out(:point(choice.way))}
-  >
-    <span>{words.way(choice.id, choice.way)}</span>
-    <b class.success={choice.gain > 0} class.danger={choice.gain < 0}>
-      if @is_current { "keep" } else { {words.signed(choice.gain)} }
-    </b>
-  </menus.RadioItem>
-}
-
-view UntieItem(id: PathId) {
-  <menus.MenuItem
-    class.tried={game.tried == :untie}
-    on.click={game.untie(id)}
-    on.focus={game.try_out(:untie)}
-    on.pointermove={game.try_out(:untie)}
-    on.pointerdown={game.try_out(:untie)}
-  >
-    "Untie the ribbon"
-  </menus.MenuItem>
 }

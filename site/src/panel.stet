@@ -6,6 +6,7 @@ import ./board { Board, ribbon_count }
 import ./crier { NewsList }
 import ./drawing_board { DrawingTools }
 import ./game
+import ./hint { HintButton }
 import ./ledger { Ledger }
 import ./overlay { Dot }
 import ./places
@@ -75,9 +76,7 @@ view YourStall() {
           }
         </span>
       }
-      <button class="small end" disabled={not game.is_green_shown} on.click={game.give_hint()}>
-        "Hint"
-      </button>
+      <HintButton/>
       if not game.is_drawing {
         <button class="small" disabled={@spare == ribbon_count} on.click={game.untie_all()}>
           "Untie all"
