@@ -2,15 +2,13 @@
 import browser
 import gpu
 import graphics
-import router
 import shading { Vec2, vec2 }
-import widgets/toasts
 import ./address
 import ./breeze { Touch }
-import ./copier { Copier }
 import ./fair { steps_per_second }
 import ./hands { Hand, Hands }
 import ./layout { Layout }
+import ./links
 import ./post_menu
 import ./scene { Scene }
 import ./session { Pace, Session }
@@ -30,6 +28,7 @@ pub live is_green_shown = @has_gpu == true
 
 // The fair changes at every step, so the views read these parts of it, which change less often.
 pub live board = @today.board()
+pub live opening = @today.opening
 pub live news = @today.fair.news
 pub live seconds_to_bell = @today.fair.seconds_to_bell()
 pub live golden_stall = @today.fair.golden_stall()
@@ -48,30 +47,6 @@ pub var counted_heaps = @today.crowd().heaps
 
 // Counts the times that the tickets have been moved other than by a step.
 var ticket_jumps = 0
-
-// A browser doesn't load the page again when only what follows the `#` changes. It sends this event
-// even if the link that's typed is the one that was there, when it sends no "hashchange".
-task follow_address {
-  loop {
-    if address.is_refused(Window.address()) {
-      toasts.show("That link doesn't open a fair.", kind: :error, duration: 10s)
-    }
-
-    await Window.wait_for(["popstate"])
-    if address.opening_at(Window.address()) is not none { Nav.reload() }
-  }
-}
-
-// What's in the address may be no link, or one that was refused.
-pub action copy_link() {
-  skip if running
-
-  if await Copier.write(address.with_opening(window.location.href, @today.opening)) is :copied {
-    toasts.show("The link is copied.", kind: :success)
-  } else {
-    toasts.show("The link couldn't be copied.", kind: :error)
-  }
-}
 
 pub fn show_on(canvas: HTMLCanvasElement) { @screen = canvas }
 
@@ -171,7 +146,7 @@ pub fn cancel_drawing() {
 
 pub fn open_drawing() {
   @today.open_drawing()
-  if @today.opening is :drawn(drawing) { router.step("#{drawing.link()}") }
+  links.put_drawing_in_address()
   return_to_fair()
 }
 

@@ -8,6 +8,7 @@ import ./drawing_board { DrawingTools }
 import ./game
 import ./hint { HintButton }
 import ./ledger { Ledger }
+import ./links
 import ./overlay { Dot }
 import ./places
 import ./session { Pace }
@@ -47,7 +48,7 @@ view FairButtons() {
     >
       "Draw"
     </button>
-    <button class="small" on.click={game.copy_link()}>"Copy link"</button>
+    <button class="small" on.click={links.copy_link()}>"Copy link"</button>
   </div>
 }
 
