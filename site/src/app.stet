@@ -8,6 +8,7 @@ import ./drawing_board { DrawingBadge }
 import ./easel
 import ./fair { Fair }
 import ./game
+import ./gusts
 import ./overlay { Overlay }
 import ./panel { Panel }
 
@@ -21,19 +22,19 @@ claim never uses Board.new except [Fair.new, Fair.drawn, easel.without_ribbons]
 
 view Page() {
   // A key's release is heard here, since the name that it was pressed on goes if the GPU does.
-  <main class="dark" class.drawing={game.is_drawing} on.keyup={game.let_go_of_key()}>
+  <main class="dark" class.drawing={game.is_drawing} on.keyup={gusts.let_go_of_key()}>
     <div class="green">
       <canvas
         role="img"
         aria-label="Twelve stalls on a village green, with streams of raffle tickets between them."
         on.mount={game.show_on(element)}
-        on.pointerdown={if event.button == 0 { game.press(event) }}
-        on.pointermove={game.move_pointer(event)}
-        on.pointerup={game.let_go(event)}
-        on.pointercancel={game.let_go(event)}
-        on.pointerleave={game.let_go(event)}
+        on.pointerdown={if event.button == 0 { gusts.press(event) }}
+        on.pointermove={gusts.move_pointer(event)}
+        on.pointerup={gusts.let_go(event)}
+        on.pointercancel={gusts.let_go(event)}
+        on.pointerleave={gusts.let_go(event)}
         // A mouse's menu hides the release from the page. A finger sends this just by holding on.
-        on.contextmenu={if not event.touch { game.let_go(event) }}
+        on.contextmenu={if not event.touch { gusts.let_go(event) }}
       ></canvas>
       if game.is_green_shown {
         <Overlay/>

@@ -2,17 +2,15 @@
 import browser
 import gpu
 import graphics
-import shading { Vec2, vec2 }
 import ./address
-import ./breeze { Touch }
 import ./fair { steps_per_second }
-import ./hands { Hand, Hands }
+import ./gusts
 import ./layout { Layout }
 import ./links
 import ./post_menu
 import ./scene { Scene }
 import ./session { Pace, Session }
-import ./village { PathId, Stall, Way, Wind }
+import ./village { Amounts, PathId, Stall, Way, Wind }
 
 // A hidden tab gets no frames, and the fair waits for it to come back.
 const longest_frame_seconds = 0.25
@@ -20,8 +18,6 @@ const longest_frame_seconds = 0.25
 var today = Session(address.opening_at(Window.address()) else :numbered(Random.below(1_000_000)))
 pub var plan = Layout(1.3)
 pub var has_gpu: Bool? = none
-var holds = Hands()
-var touch: Touch? = none
 var screen: HTMLCanvasElement? = none
 
 pub live is_green_shown = @has_gpu == true
@@ -50,61 +46,12 @@ var ticket_jumps = 0
 
 pub fn show_on(canvas: HTMLCanvasElement) { @screen = canvas }
 
-// Pressing on a heap raises a gust there, for as long as it's held.
-pub fn press(event: PointerEvent) {
-  @holds.press(hand_of(event), heap_under(event))
-  move_pointer(event)
-}
+pub fn heaps() -> Amounts { @today.crowd().heaps }
 
-pub fn move_pointer(event: PointerEvent) {
-  @holds.move(hand_of(event), heap_under(event))
-  @touch = Touch { at: place_under(event), is_pressed: @holds.is_down(hand_of(event)) }
-  @today.set_gust(@holds.gust())
-}
-
-// A key holds a heap at its middle.
-pub fn hold_by_key(stall: Stall) {
-  @holds.press(:keyboard, stall)
-  @touch = Touch { at: @plan.place(stall), is_pressed: true }
-  @today.set_gust(@holds.gust())
-}
-
-pub fn let_go(event: PointerEvent) { release(hand_of(event)) }
-
-pub fn let_go_of_key() {
-  if @holds.is_down(:keyboard) { release(:keyboard) }
-}
-
-fn release(hand: Hand) {
-  @holds.release(hand)
-  @touch = none
-  @today.set_gust(@holds.gust())
-}
-
-// The page isn't told of a release that comes while another window or tab is in front.
-task let_go_on_leaving {
-  loop {
-    await Window.wait_for(["blur", "visibilitychange"])
-    let_go_of_all()
-  }
-}
-
-fn let_go_of_all() {
-  (@holds, @touch) = (Hands(), none)
-  @today.set_gust(none)
-}
-
-fn hand_of(event: PointerEvent) -> Hand {
-  if event.touch or event.pen { :contact(event.id) } else { :mouse }
-}
-
-fn place_under(event: PointerEvent) -> Vec2 {
-  uv = vec2(F32(event.x / max(event.width, 1.0)), F32(event.y / max(event.height, 1.0)))
-  @plan.from_picture(uv)
-}
-
-fn heap_under(event: PointerEvent) -> Stall? {
-  @plan.stall_at(place_under(event), @today.crowd().heaps)
+// Only a step reads the gust, so this is the one place that has to set it.
+fn step(gust: Stall?) {
+  @today.set_gust(gust)
+  @today.step()
 }
 
 pub fn choose(stall: Stall) { @today.choose(stall) }
@@ -123,9 +70,8 @@ pub fn untie_all() {
   for id in @today.board().ribbons.keys() { untie(id) }
 }
 
-// A heap that's being held is let go, or the fair would come back with its gust still blowing.
 pub fn start_drawing() {
-  let_go_of_all()
+  gusts.let_go_of_all()
   @today.draw()
   Window.focus("drawing-tools")
 }
@@ -151,7 +97,7 @@ pub fn open_drawing() {
 }
 
 fn return_to_fair() {
-  let_go_of_all()
+  gusts.let_go_of_all()
   show_jump()
   Window.focus("draw")
 }
@@ -193,7 +139,7 @@ task play {
     last_frame = now
     steps_due += seconds * @pace.speed * F64(steps_per_second)
     while steps_due >= 1.0 {
-      @today.step()
+      step(gusts.gust)
       steps_due -= 1.0
     }
 
@@ -201,7 +147,7 @@ task play {
     @plan = Layout(F32(max(canvas.width, 1)) / F32(max(canvas.height, 1)))
     if jumps_seen != @ticket_jumps { picture.reload_tickets(@today) }
     jumps_seen = @ticket_jumps
-    picture.follow(@today, @touch, F32(seconds))
+    picture.follow(@today, gusts.touch, F32(seconds))
     picture.draw(canvas, @today, @plan, post_menu.preview)
   }
 }

@@ -167,6 +167,21 @@ test "a heap that's held as Draw is pressed has no gust when the fair comes back
   expect is_puppets_fed(tab)
 }
 
+test "Draw and Cancel each let go of a heap, though the finger stays down" with test_tabs {
+  set_time_limit(6m)
+  tab = open_fair_for_gusts()
+  for control in ["Draw", "Cancel"] {
+    touch_green(tab, tombola.x, tombola.y)
+    wait(3s)
+    expect is_puppets_starved(tab)
+
+    tab.press_in(control, "enter")
+    wait(5s)
+    expect is_puppets_fed(tab)
+    tab.finger_up()
+  }
+}
+
 test "a press sweeps the tickets from under it" with test_tabs {
   set_time_limit(6m)
   tab = open_fair()

@@ -1,6 +1,7 @@
 // The buttons that lie over the picture: a name under each tent, and a target on each signpost.
 import shading { Vec2, vec2 }
 import ./game
+import ./gusts
 import ./post_menu { PostMenu }
 import ./stalls
 import ./village { PathId, Stall, path_count, stall_count }
@@ -34,17 +35,13 @@ view StallName(stall: Stall) {
       aria-pressed={@is_yours}
       aria-label="Play as {stalls.name(stall)}"
       on.click={game.choose(stall)}
-      on.keydown={if is_gust_key(event) { game.hold_by_key(stall) }}
-      on.blur={game.let_go_of_key()}
+      on.keydown={gusts.press_key(event, stall)}
+      on.blur={gusts.let_go_of_key()}
     >
       if @is_yours { "★ " }
       {stalls.name(stall)}
     </button>
   </Pinned>
-}
-
-fn is_gust_key(event: KeyEvent) -> Bool {
-  event.key.lower_ascii() == "g" and not (event.ctrl or event.alt or event.meta)
 }
 
 view PostButton(id: PathId) {
