@@ -4,9 +4,11 @@ import widgets/toasts
 import ./board { Board }
 import ./copier { BrowserCopier, Copier }
 import ./crier { Bell, Entry, Gains }
+import ./display
 import ./drawing_board { DrawingBadge }
 import ./easel
 import ./fair { Fair }
+import ./frames
 import ./game
 import ./gusts
 import ./overlay { Overlay }
@@ -27,7 +29,7 @@ view Page() {
       <canvas
         role="img"
         aria-label="Twelve stalls on a village green, with streams of raffle tickets between them."
-        on.mount={game.show_on(element)}
+        on.mount={frames.show_on(element)}
         on.pointerdown={if event.button == 0 { gusts.press(event) }}
         on.pointermove={gusts.move_pointer(event)}
         on.pointerup={gusts.let_go(event)}
@@ -36,7 +38,7 @@ view Page() {
         // A mouse's menu hides the release from the page. A finger sends this just by holding on.
         on.contextmenu={if not event.touch { gusts.let_go(event) }}
       ></canvas>
-      if game.is_green_shown {
+      if display.is_green_shown {
         <Overlay/>
         <Gains/>
         if not game.is_drawing {
@@ -44,7 +46,7 @@ view Page() {
           <Entry/>
         }
       }
-      if game.has_gpu == false { <p class="no-gpu">"This page needs WebGPU."</p> }
+      if display.has_gpu == false { <p class="no-gpu">"This page needs WebGPU."</p> }
     </div>
     if game.is_drawing { <DrawingBadge/> }
     <Panel/>

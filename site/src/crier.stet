@@ -2,6 +2,7 @@
 // happened.
 import icons { Icon }
 import shading { vec2 }
+import ./display
 import ./fair { closing_seconds }
 import ./game
 import ./overlay { Pinned }
@@ -40,7 +41,7 @@ pub view Entry() {
 pub view Gains() {
   for news in game.news {
     :moved(move) = news.event else continue
-    <Pinned at={game.plan.place(move.rival) + vec2(0, -10)}>
+    <Pinned at={display.plan.place(move.rival) + vec2(0, -10)}>
       <b class="gain" aria-hidden="true">{words.signed(move.gain)}</b>
     </Pinned>
   }

@@ -2,6 +2,7 @@
 // held. The frame loop reads `gust` and `touch`, which both follow from the hands.
 import browser
 import shading { Vec2, vec2 }
+import ./display
 import ./game
 import ./hands { Hand, Hands }
 import ./village { Stall }
@@ -29,18 +30,18 @@ fn hand_of(event: PointerEvent) -> Hand {
 
 fn place_under(event: PointerEvent) -> Vec2 {
   uv = vec2(F32(event.x / max(event.width, 1.0)), F32(event.y / max(event.height, 1.0)))
-  game.plan.from_picture(uv)
+  display.plan.from_picture(uv)
 }
 
 fn heap_under(event: PointerEvent) -> Stall? {
-  game.plan.stall_at(place_under(event), game.heaps())
+  display.plan.stall_at(place_under(event), game.session.crowd().heaps)
 }
 
 // ## Keys
 
 // G holds a heap at its middle.
 pub fn press_key(event: KeyEvent, stall: Stall) {
-  if is_gust_key(event) { @hands.press(:keyboard, game.plan.place(stall), stall) }
+  if is_gust_key(event) { @hands.press(:keyboard, display.plan.place(stall), stall) }
 }
 
 pub fn let_go_of_key() {

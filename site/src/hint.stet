@@ -1,11 +1,12 @@
 // The Hint button, which opens the menu that has the best single change.
 import widgets/toasts
 import ./advice
+import ./display
 import ./game
 import ./post_menu
 
 pub view HintButton() {
-  <button class="small end" disabled={not game.is_green_shown} on.click={give_hint()}>
+  <button class="small end" disabled={not display.is_green_shown} on.click={give_hint()}>
     "Hint"
   </button>
 }

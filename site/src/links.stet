@@ -23,7 +23,8 @@ task follow_address {
 pub action copy_link() {
   skip if running
 
-  if await Copier.write(address.with_opening(window.location.href, game.opening)) is :copied {
+  if await Copier.write(address.with_opening(window.location.href, game.session.opening))
+      is :copied {
     toasts.show("The link is copied.", kind: :success)
   } else {
     toasts.show("The link couldn't be copied.", kind: :error)
@@ -32,5 +33,5 @@ pub action copy_link() {
 
 // This adds a step to the history, so Back goes to the fair that the drawing replaced.
 pub fn put_drawing_in_address() {
-  if game.opening is :drawn(drawing) { router.step("#{drawing.link()}") }
+  if game.session.opening is :drawn(drawing) { router.step("#{drawing.link()}") }
 }

@@ -1,5 +1,6 @@
 // The buttons that lie over the picture: a name under each tent, and a target on each signpost.
 import shading { Vec2, vec2 }
+import ./display
 import ./game
 import ./gusts
 import ./post_menu { PostMenu }
@@ -15,7 +16,7 @@ pub view Overlay() {
 
 // Puts its children over a place on the green.
 pub view Pinned(at: Vec2, children: view()) {
-  live spot = game.plan.to_picture(at) * 100
+  live spot = display.plan.to_picture(at) * 100
 
   <div class="pinned" style.left="{@spot.x}%" style.top="{@spot.y}%">children()</div>
 }
@@ -29,7 +30,7 @@ pub view Dot(stall: Stall) {
 view StallName(stall: Stall) {
   live is_yours = game.board.player == stall
 
-  <Pinned at={game.plan.place(stall) + vec2(0, 7.6)}>
+  <Pinned at={display.plan.place(stall) + vec2(0, 7.6)}>
     <button
       class="stall-name"
       aria-pressed={@is_yours}
@@ -45,7 +46,7 @@ view StallName(stall: Stall) {
 }
 
 view PostButton(id: PathId) {
-  <Pinned at={game.plan.lane_of(id).point(0.5)}>
+  <Pinned at={display.plan.lane_of(id).point(0.5)}>
     <button
       id="post-{id}"
       class="post"

@@ -4,7 +4,8 @@ import ./about { About }
 import ./advice
 import ./board { Board, ribbon_count }
 import ./crier { NewsList }
-import ./drawing_board { DrawingTools }
+import ./display
+import ./drawing_board { DrawButton, DrawingTools }
 import ./game
 import ./hint { HintButton }
 import ./ledger { Ledger }
@@ -40,14 +41,7 @@ pub view Panel() {
 
 view FairButtons() {
   <div class="row">
-    <button
-      id="draw"
-      class="small"
-      disabled={not game.is_green_shown}
-      on.click={game.start_drawing()}
-    >
-      "Draw"
-    </button>
+    <DrawButton/>
     <button class="small" on.click={links.copy_link()}>"Copy link"</button>
   </div>
 }
