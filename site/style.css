@@ -86,9 +86,10 @@ h2 { margin: 0; font-size: 1.2rem; }
 .yours { display: grid; gap: 0.3rem; padding: 0.6rem 0.8rem; border: 1px solid #fff2; border-radius: 0.6rem; background: #ffffff08; }
 .yours.first { border-color: var(--gold); background: #ffce5c14; }
 .yours .row { --gap: 0.4rem; }
+/* The sources' line and its stand-in share one cell, which is as tall as either needs, and two lines at least. */
 .sources-room { display: grid; min-height: 2.6em; font-size: 0.85em; line-height: 1.3; }
-.sources-room::after { content: attr(data-room); visibility: hidden; }
-.sources, .sources-room::after { grid-area: 1 / 1; }
+.sources-room > * { grid-area: 1 / 1; }
+.stand-in { visibility: hidden; }
 .place { font: 700 1.5rem/1 var(--font-heading); color: var(--gold); }
 .ribbons { display: flex; font-size: 1.25rem; color: var(--gold); }
 .ribbons .used { color: #fff3; }

@@ -7,6 +7,11 @@ import ./settling
 import ./stalls
 import ./village { Stall, stall_count }
 
+// style.css keeps each column at least as wide as what it holds. These widths, in pixels, decide
+// where the rest of the room goes: to the two columns that have none, and not to names or wins.
+const name_width = 116
+const wins_width = 62
+
 pub data Entry { stall: Stall, name: Text, heap: Int, ring: Int, prizes: Int }
 pub Entry is fields.Fields
 
@@ -20,10 +25,10 @@ pub view Ledger() {
   })
 
   live columns = [
-    data_table.column("name", "Stall", width: 116),
+    data_table.column("name", "Stall", width: name_width),
     data_table.column("heap", "Heap", numeric: true),
     data_table.column("ring", "Ring", numeric: true),
-    data_table.column("prizes", "Wins", width: 62, numeric: true),
+    data_table.column("prizes", "Wins", width: wins_width, numeric: true),
   ]
 
   live table = data_table.table(
