@@ -20,7 +20,7 @@ with Copier = BrowserCopier {}
 // warden, and only opening a fair, or the drawing board, makes a new board.
 claim never uses Board.consider except [Fair.step]
 claim never uses Board.repaint except [Fair.step]
-claim never uses Board.new except [Fair.new, Fair.drawn, easel.without_ribbons]
+claim never uses Board.new except [Fair.new, Fair.drawn, easel.with_signs]
 
 view Page() {
   // A key's release is heard here, since the name that it was pressed on goes if the GPU does.

@@ -35,7 +35,7 @@ pub fn Easel.new(fair: Fair) -> Easel {
   }
 
   Easel {
-    board: without_ribbons(fair.board, fair.board.signs),
+    board: with_signs(fair.board, fair.board.signs),
     are_rivals_resting: fair.are_rivals_resting,
     crowd: fair.crowd,
     steps: fair.steps,
@@ -44,7 +44,8 @@ pub fn Easel.new(fair: Fair) -> Easel {
   }
 }
 
-fn without_ribbons(board: Board, signs: Signs) -> Board { Board(signs, board.player, board.wind) }
+// The board is made afresh, so it has no ribbons, even if it's taken from a fair that has some.
+fn with_signs(board: Board, signs: Signs) -> Board { Board(signs, board.player, board.wind) }
 
 pub fn Easel.drawing(self) -> Drawing {
   Drawing {
@@ -96,14 +97,14 @@ fn Easel.change_signs(edit self, signs: Signs) {
 
   if signs == @board.signs { return }
   @history.record(@board.signs)
-  @board = without_ribbons(@board, signs)
+  @board = with_signs(@board, signs)
 }
 
 pub fn Easel.can_undo(self) -> Bool { @history.can_undo() }
 
 pub fn Easel.undo(edit self) {
   var signs = copy @board.signs
-  if @history.undo(edit signs) { @board = without_ribbons(@board, signs) }
+  if @history.undo(edit signs) { @board = with_signs(@board, signs) }
 }
 
 pub fn Easel.tip_all(edit self) {

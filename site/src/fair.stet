@@ -14,6 +14,9 @@ must only panic explicitly
 pub const steps_per_second = 60
 pub const raffle_steps = 16 * round_steps
 
+// A fair that wasn't drawn opens in this wind.
+const opening_wind = 15
+
 // Entries close as the clock turns to this many seconds.
 pub const closing_seconds = 30
 const closing_step = raffle_steps - closing_seconds * steps_per_second
@@ -42,7 +45,7 @@ pub type Fair {
   pub gust: Stall? = none,
   pub are_rivals_resting: Bool = false,
   pub readonly crowd: Crowd,
-  pub readonly prizes: Amounts,
+  pub readonly wins: Amounts,
   pub readonly entry: Stall? = none,
   pub readonly has_player_won: Bool = false,
   pub readonly news: List<News> = [],
@@ -66,7 +69,7 @@ pub fn Fair.new(seed: Int) -> Fair {
   var rng = random.new(seed), signs: Signs = [Way.bare; path_count]
   for edit way in signs { way = random_way(edit rng) }
 
-  var board = Board(signs, 0, 15)
+  var board = Board(signs, 0, opening_wind)
   least = board.shares.min() else panic("there are stalls")
   board.choose(board.shares.find(least) else panic("some stall has the least"))
   open(board, none, rng)
@@ -88,7 +91,7 @@ pub fn Fair.drawn(drawing: Drawing) -> Fair {
 pub spec fn is_just_opened(fair: Fair) -> Bool {
   fair.board.ribbons.size == 0
     and fair.steps == 0
-    and fair.prizes.all(wins => wins == 0)
+    and fair.wins.all(count => count == 0)
     and fair.news.is_empty()
     and fair.gust is none
 }
@@ -103,7 +106,7 @@ fn open(take board: Board, drawn_signs: Signs?, take rng: Rng) -> Fair {
     crowd.step(exits, board.wind, edit rng)
   }
 
-  Fair { board, crowd, prizes: List.filled(stall_count, 0), drawn_signs, rng }
+  Fair { board, crowd, wins: List.filled(stall_count, 0), drawn_signs, rng }
 }
 
 fn random_way(edit rng: Rng) -> Way {
@@ -168,11 +171,11 @@ pub fn Fair.step(edit self) {
   claim @steps == old @steps + 1
   claim if @steps % raffle_steps == 0 {
     winner = @crowd.tickets[golden_ticket].stall
-    @prizes == (old @prizes).with_item_at(winner, (old @prizes)[winner] + 1)
+    @wins == (old @wins).with_item_at(winner, (old @wins)[winner] + 1)
       and @crowd.age_of(golden_ticket) >= crowd.flight_steps
       and @has_player_won == (old @entry == winner)
   } else {
-    @prizes == old @prizes and @has_player_won == old @has_player_won
+    @wins == old @wins and @has_player_won == old @has_player_won
   }
 
   @crowd.step(@open_exits(), @board.wind, edit @rng)
@@ -204,7 +207,7 @@ pub fn Fair.winner(self) -> Stall? {
 
 fn Fair.ring_bell(edit self, entry: Stall?) {
   winner = @golden_stall()
-  count_one(edit @prizes[winner])
+  count_one(edit @wins[winner])
   @has_player_won = entry == winner
   @announce(:won(winner))
 }

@@ -12,12 +12,12 @@ test "the player starts with the stall that has least" {
 test "at the bell, the prize goes to the stall where the golden ticket is resting" {
   var fair = Fair(1)
   run_for(edit fair, raffle_steps - 1)
-  expect fair.prizes.sum() == 0 and fair.seconds_to_bell() == 1
+  expect fair.wins.sum() == 0 and fair.seconds_to_bell() == 1
 
   fair.step()
   ticket = fair.crowd.tickets[golden_ticket]
   expect fair.crowd.age_of(golden_ticket) >= crowd.flight_steps
-  expect fair.prizes[ticket.bound_for] == 1 and fair.prizes.sum() == 1
+  expect fair.wins[ticket.bound_for] == 1 and fair.wins.sum() == 1
   expect fair.news.any(news => news.event == :won(ticket.bound_for))
 }
 
@@ -58,7 +58,7 @@ test "over thirteen raffles, each win is added to those before, and celebrated f
     run_for(edit fair, raffle_steps - 300)
     holder = fair.crowd.tickets[golden_ticket].bound_for
     wins[holder] += 1
-    expect fair.prizes == wins and fair.winner() == holder
+    expect fair.wins == wins and fair.winner() == holder
 
     run_for(edit fair, 299)
     expect fair.winner() == holder
@@ -176,7 +176,7 @@ test "a drawn fair opens as it was drawn, though the player's stall isn't last" 
   fair = Fair.drawn(farm(4, are_rivals_resting: true))
   expect fair.board == Board(farm(4).signs, 4, 20) and fair.board.shares[4] == 8500
   expect fair.are_rivals_resting and not Fair.drawn(farm(4)).are_rivals_resting
-  expect fair.seconds_to_bell() == 67 and fair.prizes.sum() == 0
+  expect fair.seconds_to_bell() == 67 and fair.wins.sum() == 0
 
   // Dealt evenly, one round's wandering hasn't yet filled the circle.
   expect 8000 < fair.crowd.heaps[8] < 20_000
@@ -233,5 +233,5 @@ test "in a wind of 100, every ticket is blown and no rival moves, before the war
     expect fair.board.signs != signs and fair.news[0].event == :repainted
   }
 
-  expect fair.prizes.sum() == 2 and not fair.news.any(news => news.event is :moved(_))
+  expect fair.wins.sum() == 2 and not fair.news.any(news => news.event is :moved(_))
 }

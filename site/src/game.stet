@@ -16,7 +16,7 @@ pub live golden_stall = @session.fair.golden_stall()
 pub live entry = @session.fair.entry
 pub live winner = @session.fair.winner()
 pub live has_player_won = @session.fair.has_player_won
-pub live prizes = @session.fair.prizes
+pub live wins = @session.fair.wins
 pub live are_rivals_resting = @session.are_rivals_resting()
 pub live pace = @session.pace()
 pub live is_drawing = @session.is_drawing()

@@ -40,7 +40,7 @@ pub fn clock(seconds: Int) -> Text { "{seconds / 60}:{(seconds % 60).zero_pad(2)
 
 pub fn event(what: Event) -> Text {
   match what {
-    :moved(move) => "{name(move.rival)} {deed(move)} ({signed(move.gain)})."
+    :moved(move) => "{name(move.rival)} {change_of_signs(move)} ({signed(move.gain)})."
     :circle_closed(members) => "{listed(members)} close a circle. Only the wind gets out."
     :won(winner) => "The bell! {name(winner)} holds the golden ticket."
     :repainted => "The warden repaints the signs for a new raffle."
@@ -48,7 +48,7 @@ pub fn event(what: Event) -> Text {
   }
 }
 
-fn deed(move: Move) -> Text {
+fn change_of_signs(move: Move) -> Text {
   match (move.taken_down, move.put_up) {
     (some(down), some(up)) => "points to {name(up.neighbor)} instead of {name(down.neighbor)}"
     (some(down), none) => "takes down its sign to {name(down.neighbor)}"
